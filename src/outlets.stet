@@ -1,0 +1,23 @@
+// The outlets that are for sale, and the rule that says which of two is the better buy.
+import json { Json }
+
+pub type Usd = Decimal(2)
+pub type Dollars = Usd where it >= 0, "can't be negative"
+pub type Name = Text where not it.is_empty(), "can't be empty"
+
+pub data Outlet { name: Name, price: Dollars }
+pub Outlet is Json
+
+// An outlet that adds nobody is never bought, so it needs no rank.
+pub type Gain = Int where it >= 1
+
+// An outlet, and the number of people that it adds to a plan.
+pub data Addition { outlet: Outlet, gain: Gain }
+
+// Whether `a` adds more people per dollar than `b`, or as many and comes first by name. This
+// multiplies across, so that nothing is rounded and a free outlet needs no special case.
+pub fn is_better(a: Addition, b: Addition) -> Bool {
+  a_worth = i128(a.gain) * b.outlet.price.units
+  b_worth = i128(b.gain) * a.outlet.price.units
+  a_worth > b_worth or (a_worth == b_worth and a.outlet.name < b.outlet.name)
+}
