@@ -3,12 +3,14 @@
 // An outlet's gain can only shrink as the plan grows, so its last known gain is a ceiling on its
 // gain now. The candidates are ranked by those ceilings, and only the leader is ever asked about.
 // Once the leader's ceiling is its gain on the current plan, no other outlet can beat it.
+import json { Json }
 import ./outlets { Addition, Dollars, Gain, Name, Outlet, is_better }
 
 pub type People = Int where it >= 0
 
 // How many distinct people a set of outlets reaches, by one edition of the survey.
 pub data Answer { edition: Name, people: People }
+pub Answer is Json
 
 // The edition is none until there has been an answer.
 pub data Plan {

@@ -1,0 +1,72 @@
+// The metered server that reports combined audiences, and the count of questions put to it.
+import backoff
+import json { Json }
+import tasks
+import web
+import ./outlets { Name }
+import ./planner { Answer }
+
+pub type Count = Int where it >= 0, "can't be negative"
+
+// `spent` counts every question that the server may have charged for, answered or not.
+pub type Audience {
+  api: web.Client,
+  pub readonly allowance: Count,
+  pub readonly spent: Count = 0,
+  pub readonly answered: Count = 0,
+}
+
+pub type NoAnswer = allowance_spent | interrupted | server_failed(Text)
+
+pub fn from_env(allowance: Count) -> Audience {
+  Audience { api: web.from_env(url: "AUDIENCE_URL", bearer: "AUDIENCE_TOKEN"), allowance }
+}
+
+data Question { outlets: [Name] }
+Question is Json
+
+// Asks how many people these outlets reach, and tries again after a failure that may pass.
+pub fn Audience.ask(edit self, outlets: [Name]) -> Answer {
+  var retries = backoff.Backoff.new(max_attempts: 4, first_delay: 500ms)
+  loop {
+    reply = @send_once(outlets)
+    if reply is :response(response) and response.ok() {
+      answer = response.parse_json<Answer>() catch e {
+        fail NoAnswer.server_failed(e.operator_message())
+      }
+
+      @answered += 1
+      return answer
+    }
+
+    if may_pass(reply) and @spent < @allowance and retries.wait(requested_pause(reply)) { continue }
+    if tasks.is_canceled() { fail NoAnswer.interrupted }
+    fail NoAnswer.server_failed(reply.describe())
+  }
+}
+
+// Every try may be charged for, so the client mustn't repeat one out of this count's sight. That's
+// why the effect is `:once`, although a question changes nothing.
+fn Audience.send_once(edit self, outlets: [Name]) -> web.SendResult {
+  if tasks.is_canceled() { fail NoAnswer.interrupted }
+  if @spent >= @allowance { fail NoAnswer.allowance_spent }
+
+  body = json.encode(Question { outlets })
+  reply = @api.send("/reach", web.Request { method: "POST", body: :json(body), effect: :once })
+  if reply is not :not_sent(_) | :invalid(_) { @spent += 1 }
+  reply
+}
+
+fn may_pass(reply: web.SendResult) -> Bool {
+  match reply {
+    :response(response) => response.status is 408 | 429 | 500 | 502 | 503 | 504
+    :not_sent(reason) => not reason.is_lasting()
+    :lost(_) | :timed_out | :truncated(..) => true
+    :too_large(..) | :invalid(_) | :canceled(_) => false
+  }
+}
+
+fn requested_pause(reply: web.SendResult) -> Duration {
+  :response(response) = reply else return 0s
+  response.retry_after(Clock.now()) else 0s
+}
