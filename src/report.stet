@@ -1,0 +1,73 @@
+// The words and the table that the analyst reads.
+import printf
+import unicode
+import ./audience { Audience }
+import ./campaign { Ending, Outcome }
+import ./outlets { Addition, Dollars, Usd }
+
+pub fn text(outcome: Outcome, budget: Dollars, audience: Audience) -> Text {
+  plan = outcome.plan
+  var report = ""
+  if not plan.additions.is_empty() { report.add("{additions_table(plan.additions)}\n") }
+
+  status = if outcome.ending is :complete { "complete" } else { "INCOMPLETE" }
+  report.add("Plan: {status}, {plan.additions.size.with_noun("outlet", "outlets")}\n")
+  report.add("Reach: {plan.reach.with_noun("person", "people")}\n")
+  report.add("Cost: {dollars(plan.cost)} of {dollars(budget)}\n")
+  if plan.edition is some(edition) {
+    report.add("Survey edition: {printf.replace_control_chars(edition)}\n")
+  }
+
+  report + "Questions spent: {questions_spent(audience)}\n"
+}
+
+fn additions_table(additions: [Addition]) -> Text {
+  var rows: List<List<Text>> = [["#", "Outlet", "Price", "New people", "Per dollar", "Total reach"]]
+  var reach = 0
+  for at, addition in additions {
+    reach += addition.gain
+    rows.push([
+      "{at + 1}",
+      addition.outlet.name,
+      dollars(addition.outlet.price),
+      addition.gain.with_commas(),
+      people_per_dollar(addition),
+      reach.with_commas(),
+    ])
+  }
+
+  unicode.format_table(rows, [:right, :left, :right, :right, :right, :right])
+}
+
+fn dollars(amount: Usd) -> Text { "${amount.text().with_commas()}" }
+
+fn people_per_dollar(addition: Addition) -> Text {
+  price = addition.outlet.price
+  if price == 0 { "free" } else { (F64(addition.gain) / F64(price)).to_fixed(2).with_commas() }
+}
+
+fn questions_spent(audience: Audience) -> Text {
+  count = "{audience.spent.with_commas()} of {audience.allowance.with_commas()}"
+  unanswered = audience.spent - audience.answered
+  if unanswered == 0 { return count }
+  "{count} ({unanswered.with_commas()} got no answer, but may have been charged for)"
+}
+
+// Says why the plan is incomplete, or returns none if it isn't.
+pub fn problem(ending: Ending) -> Text? {
+  match ending {
+    :complete => none
+    :unanswered(:allowance_spent) => "the questions ran out before the next outlet was settled"
+    :unanswered(:interrupted) => "interrupted"
+    :unanswered(:server_failed(reason)) => "the audience server gave no answer: {reason}"
+    :rejected(:other_edition) => "the survey's edition changed"
+    :rejected(:reach_fell(outlet, from, to)) =>
+      contradiction("adding {outlet} cut the reach from {from} to {to}")
+    :rejected(:gain_grew(outlet, from, to)) =>
+      contradiction("the gain of {outlet} grew from {from} to {to}")
+  }
+}
+
+fn contradiction(detail: Str) -> Text {
+  "the audience server's answers can't all be true, so don't rely on this plan: {detail}"
+}
