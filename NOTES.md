@@ -8,7 +8,8 @@
 - **Is a question that gets no answer charged for?** We can't know, so it counts as spent unless it
   never left this machine. That includes one that the server refused, as with a 429.
 - **What should happen when the survey gets a new edition during a run?** We start the plan again
-  with the questions that are left, since the analyst has already allowed them.
+  with the questions that are left, since the analyst has already allowed them. A second change
+  stops the run, since a server that keeps switching would use them all up for nothing.
 
 ## Rules that must always hold
 1. My plan never costs more than my budget.

@@ -8,7 +8,24 @@ import ./markets { Title, newsstand, title }
 
 // ## The fake servers
 
-shared type Servers { market: List<Title> = newsstand(), charged: Int = 0 }
+// The first `spring_answers` questions are answered from `market`, and the rest from
+// `fall_market()`. With `alternates`, the two take turns.
+shared type Servers {
+  market: List<Title> = newsstand(),
+  spring_answers: Int = Int.max_value(),
+  alternates: Bool = false,
+  charged: Int = 0,
+}
+
+fn fall_market() -> List<Title> {
+  [
+    title("Daily", 100, 1, 700),
+    title("Evening", 100, 1, 900),
+    title("Garden", 50, 2001, 2100),
+    title("Motor", 100, 2201, 2700),
+    title("Puzzle", 40, 891, 910),
+  ]
+}
 
 data Asked is Json { outlets: List<Text> }
 
@@ -23,8 +40,10 @@ Servers is Peers {
     expect request.header("authorization") == "Bearer placeholder-token"
     asked = json.try_decode<Asked>(request.body) else panic("a question is JSON")
     @charged += 1
-    people = markets.people_reached(@market, asked.outlets)
-    FakeResponse { body: json.object().put("edition", "spring").put("people", people).finish() }
+    is_spring = if @alternates { @charged % 2 == 1 } else { @charged <= @spring_answers }
+    edition = if is_spring { "spring" } else { "fall" }
+    people = markets.people_reached(if is_spring { @market } else { fall_market() }, asked.outlets)
+    FakeResponse { body: json.object().put("edition", edition).put("people", people).finish() }
   }
 }
 
@@ -32,6 +51,9 @@ with scenarios
 with Peers = Servers {}
 
 fn Servers.sell(edit self, take market: List<Title>) { @market = market }
+
+fn Servers.change_edition_after(edit self, answers: Int) { @spring_answers = answers }
+fn Servers.alternate_editions(edit self) { @alternates = true }
 
 fn with_servers(scene: fn()) {
   variables: [Str] = [
@@ -99,6 +121,53 @@ test "a free outlet fits any budget, and its name can't add a line to the report
   with_servers(() => {
     expect run_command("--budget 0 --questions 1").stdout.lines()[1].words().list()
       == ["1", "a\u{fffd}b", "$0.00", "5", "free", "5"]
+  })
+}
+
+// ## Editions
+
+// Returns the name and gain in each row of a report's table.
+fn picks_in(report: Str) -> List<(Text, Int)> {
+  report.lines().filter_map(line => {
+    [_, name, price, gain, _, _] = line.words().list() else return none
+    if not price.starts_with("$") { return none }
+    (Text(name), try gain.replace(",", "").to_int())
+  })
+}
+
+test "whenever the edition changes, the plan comes from the new one alone" {
+  Peers.change_edition_after(each(1..9))
+  with_servers(() => {
+    run = run_command("--budget 350 --questions 50")
+    expect run.exit_code == 0
+    expect picks_in(run.stdout) == markets.plan_by_asking_everything(fall_market(), 350_00)
+    expect run.stdout.ends_with(
+      "Survey edition: fall\nStarted again: the edition changed from spring to fall\n"
+        + "Questions spent: {Peers.charged} of 50\n"
+    )
+  })
+}
+
+test "if the new edition's plan can't be finished, the one that got further is printed" {
+  (allowance, edition, picks) = each(
+    (8, "spring", "Daily Garden"),
+    (13, "spring", "Daily Garden"),
+    (15, "fall", "Evening Motor"),
+  )
+  Peers.change_edition_after(7)
+  with_servers(() => {
+    run = run_command("--budget 350 --questions {allowance}")
+    expect run.exit_code == 1 and Peers.charged == allowance
+    expect picks_in(run.stdout).map(pick => pick.0).join(" ") == picks
+    expect run.stdout.contains("Survey edition: {edition}\nStarted again")
+  })
+}
+
+test "a server that keeps switching editions doesn't use up the allowance" {
+  Peers.alternate_editions()
+  with_servers(() => {
+    run = run_command("--budget 350 --questions 1000")
+    expect run.exit_code == 3 and run.stderr.contains("second change") and Peers.charged == 4
   })
 }
 

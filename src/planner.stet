@@ -26,9 +26,11 @@ type Candidate { ceiling: Addition, measured_at: Size? }
 // `queue` has the outlets that are affordable and may still add someone.
 pub type Planner { budget: Dollars, pub readonly plan: Plan, queue: Heap<Candidate> }
 
+pub data EditionChange { from: Name, to: Name }
+
 // Why an answer can't be used.
 pub type Rejection =
-  | other_edition
+  | other_edition(EditionChange)
   | reach_fell(outlet: Name, from: People, to: People)
   | gain_grew(outlet: Name, from: People, to: People)
 
@@ -55,7 +57,9 @@ pub fn Planner.question(self) -> List<Name>? {
 pub fn Planner.learn(edit self, answer: Answer) {
   leader = @queue.peek() else panic("a complete plan has no question to answer")
   outlet = leader.ceiling.outlet
-  if @plan.edition is some(edition) and edition != answer.edition { fail Rejection.other_edition }
+  if @plan.edition is some(edition) and edition != answer.edition {
+    fail Rejection.other_edition(EditionChange { from: edition, to: answer.edition })
+  }
 
   gain = answer.people - @plan.reach
   if gain < 0 {

@@ -65,7 +65,11 @@ test "an answer that can't be used changes nothing" {
   planner.learn(Answer { edition: "spring", people: 40 })
   plan = planner.plan
 
-  expect planner.learn(Answer { edition: "fall", people: 120 }) fails :other_edition
+  expect planner.learn(Answer { edition: "fall", people: 120 }) fails :other_edition(EditionChange {
+    from: "spring",
+    to: "fall",
+  })
+
   expect planner.learn(Answer { edition: "spring", people: 99 }) fails :reach_fell("b", 100, 99)
   expect planner.learn(Answer { edition: "spring", people: 141 }) fails :gain_grew("b", 40, 41)
   expect planner.plan == plan

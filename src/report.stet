@@ -4,6 +4,7 @@ import unicode
 import ./audience { Audience }
 import ./campaign { Ending, Outcome }
 import ./outlets { Addition, Dollars, Usd }
+import ./planner { EditionChange }
 
 pub fn text(outcome: Outcome, budget: Dollars, audience: Audience) -> Text {
   plan = outcome.plan
@@ -14,9 +15,8 @@ pub fn text(outcome: Outcome, budget: Dollars, audience: Audience) -> Text {
   report.add("Plan: {status}, {plan.additions.size.with_noun("outlet", "outlets")}\n")
   report.add("Reach: {plan.reach.with_noun("person", "people")}\n")
   report.add("Cost: {dollars(plan.cost)} of {dollars(budget)}\n")
-  if plan.edition is some(edition) {
-    report.add("Survey edition: {printf.replace_control_chars(edition)}\n")
-  }
+  if plan.edition is some(edition) { report.add("Survey edition: {printable(edition)}\n") }
+  if outcome.restart is some(change) { report.add("Started again: {edition_change(change)}\n") }
 
   report + "Questions spent: {questions_spent(audience)}\n"
 }
@@ -37,6 +37,12 @@ fn additions_table(additions: [Addition]) -> Text {
   }
 
   unicode.format_table(rows, [:right, :left, :right, :right, :right, :right])
+}
+
+fn printable(name: Str) -> Text { printf.replace_control_chars(name) }
+
+fn edition_change(change: EditionChange) -> Text {
+  "the edition changed from {printable(change.from)} to {printable(change.to)}"
 }
 
 fn dollars(amount: Usd) -> Text { "${amount.text().with_commas()}" }
@@ -60,7 +66,8 @@ pub fn problem(ending: Ending) -> Text? {
     :unanswered(:allowance_spent) => "the questions ran out before the next outlet was settled"
     :unanswered(:interrupted) => "interrupted"
     :unanswered(:server_failed(reason)) => "the audience server gave no answer: {reason}"
-    :rejected(:other_edition) => "the survey's edition changed"
+    :rejected(:other_edition(change)) =>
+      "{edition_change(change)}, which is its second change in this run"
     :rejected(:reach_fell(outlet, from, to)) =>
       contradiction("adding {outlet} cut the reach from {from} to {to}")
     :rejected(:gain_grew(outlet, from, to)) =>
