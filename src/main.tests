@@ -2,7 +2,7 @@
 import json { Json }
 import server/scenarios {
   Behavior, CommandResult, FakeResponse, PeerRequest, Peers, peer_address, run_command, set_peer,
-  set_peer_behavior,
+  set_peer_behavior, wait,
 }
 import ./markets { Title, newsstand, title }
 
@@ -14,6 +14,7 @@ shared type Servers {
   market: List<Title> = newsstand(),
   spring_answers: Int = Int.max_value(),
   alternates: Bool = false,
+  wrong_answers: Map<Int, Int> = Map(),  // by the question's number
   charged: Int = 0,
 }
 
@@ -42,7 +43,8 @@ Servers is Peers {
     @charged += 1
     is_spring = if @alternates { @charged % 2 == 1 } else { @charged <= @spring_answers }
     edition = if is_spring { "spring" } else { "fall" }
-    people = markets.people_reached(if is_spring { @market } else { fall_market() }, asked.outlets)
+    market = if is_spring { @market } else { fall_market() }
+    people = @wrong_answers.get(@charged) else markets.people_reached(market, asked.outlets)
     FakeResponse { body: json.object().put("edition", edition).put("people", people).finish() }
   }
 }
@@ -54,6 +56,10 @@ fn Servers.sell(edit self, take market: List<Title>) { @market = market }
 
 fn Servers.change_edition_after(edit self, answers: Int) { @spring_answers = answers }
 fn Servers.alternate_editions(edit self) { @alternates = true }
+
+fn Servers.answer_wrongly(edit self, question: Int, people: Int) {
+  @wrong_answers[question] = people
+}
 
 fn with_servers(scene: fn()) {
   variables: [Str] = [
@@ -218,5 +224,60 @@ test "a server that's down costs no questions" {
     set_peer("audience", :down)
     run = run_command("--budget 350 --questions 3")
     expect run.exit_code == 3 and run.stdout.ends_with("Questions spent: 0 of 3\n")
+  })
+}
+
+test "answers that can't all be true stop the run" {
+  (question, people, detail) = each(
+    (6, 900, "adding Evening cut the reach from 1000 to 900"),
+    (7, 1900, "the gain of Garden grew from 300 to 900"),
+  )
+  Peers.answer_wrongly(question, people)
+  with_servers(() => {
+    run = run_command("--budget 350 --questions 50")
+    expect run.exit_code == 3 and run.stderr.ends_with("don't rely on this plan: {detail}\n")
+    expect run.stdout.contains("INCOMPLETE") and Peers.charged == question
+  })
+}
+
+// Checks a run against the rules in NOTES.md, by what the fake servers know.
+fn expect_rules_kept(run: CommandResult, allowance: Int) {
+  wait(1m)  // A question may still be on its way.
+  expect Peers.charged <= allowance
+  if run.stdout.is_empty() { return }
+
+  spent = run.stdout.cut_text("Questions spent: ").1?.words().first()?.to_int()
+  expect spent is some(reported) and Peers.charged <= reported <= allowance
+
+  market = if run.stdout.contains("Survey edition: fall") { fall_market() } else { newsstand() }
+  whole_plan = markets.plan_by_asking_everything(market, 350_00)
+  picks = picks_in(run.stdout)
+  expect picks == whole_plan.first_items(picks.size)
+  expect (run.exit_code == 0) == run.stdout.contains("Plan: complete")
+  if run.exit_code == 0 { expect picks == whole_plan }
+}
+
+test "whatever fails, the allowance holds and no pick is wrong" {
+  (allowance, spring_answers) = each((7, 99), (10, 99), (18, 7))
+  Peers.change_edition_after(spring_answers)
+  with_servers(() => {
+    run = simulate(() => run_command("--budget 350 --questions {allowance}"))
+    expect_rules_kept(run, allowance)
+  })
+}
+
+type Allowance = Int where 0 <= it <= 30
+type ChangeAfter = Int where 0 <= it <= 12
+
+test "with a flaky server, the allowance holds and no pick is wrong" (
+  allowance: Allowance,
+  spring_answers: ChangeAfter,
+) {
+  Peers.change_edition_after(spring_answers)
+  with_servers(() => {
+    set_peer("audience", :flaky(30))
+    run = run_command("--budget 350 --questions {allowance}")
+    expect not run.stdout.is_empty()
+    expect_rules_kept(run, allowance)
   })
 }
