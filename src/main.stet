@@ -4,6 +4,7 @@
 // the questions are charged to.
 import cli
 import io
+import sockets
 import system
 import ./audience
 import ./campaign
@@ -46,7 +47,7 @@ fn run(options: Options) -> u8 {
   }
 
   outcome = campaign.build(for_sale, options.budget, edit meter)
-  io.write_stdout(report.text(outcome, options.budget, meter)) catch e {
+  as_cleanup(() => io.write_stdout(report.text(outcome, options.budget, meter))) catch e {
     return complain(:output_lost, "can't print the plan (questions spent: {meter.spent}): {e}")
   }
 
@@ -56,5 +57,9 @@ fn run(options: Options) -> u8 {
 
 fn main() -> u8 {
   options = cli.read<Options>("who-else") catch e { return cli.report(e) }
-  run(options)
+
+  // The answers so far have been paid for, so Ctrl-C still prints what they settled.
+  (exit_code, received) = sockets.until_signal([:int, :term, :hup], 5s, () => run(options))
+  if received is some(signal) { Signals.exit_with_signal(signal) }
+  exit_code
 }

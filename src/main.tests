@@ -2,7 +2,7 @@
 import json { Json }
 import server/scenarios {
   Behavior, CommandResult, FakeResponse, PeerRequest, Peers, peer_address, run_command, set_peer,
-  set_peer_behavior, wait,
+  set_peer_behavior, start_command, wait,
 }
 import ./markets { Title, newsstand, title }
 
@@ -237,6 +237,18 @@ test "answers that can't all be true stop the run" {
     run = run_command("--budget 350 --questions 50")
     expect run.exit_code == 3 and run.stderr.ends_with("don't rely on this plan: {detail}\n")
     expect run.stdout.contains("INCOMPLETE") and Peers.charged == question
+  })
+}
+
+test "Ctrl-C prints what was settled, and counts the question that was under way" {
+  with_servers(() => {
+    set_peer("audience", :slow(2s))
+    process = start_command("--budget 350 --questions 50")
+    wait(11s)
+    process.signal(:int)
+    expect process.wait_for_exit(1s) == 130
+    expect picks_in(process.stdout()) == [("Daily", 1000)]
+    expect process.stdout().contains("Questions spent: 6 of 50 (1 got no answer")
   })
 }
 
