@@ -1,0 +1,79 @@
+"""Stand-ins for the two servers. To try the program on a sample market:
+
+    python3 test/servers.py PROGRAM --budget 350 --questions 20
+"""
+import http.server
+import json
+import os
+import subprocess
+import sys
+import threading
+
+
+def readers(first, last):
+    """Returns an audience, which has one bit for each person."""
+    return (1 << last + 1) - (1 << first)
+
+
+def headcount(audience):
+    return bin(audience).count("1")
+
+
+# A market gives each outlet's price, in whole dollars, and its audience.
+SAMPLE = {
+    "Daily": (100, readers(1, 1000)),
+    "Evening": (100, readers(101, 1050)),
+    "Garden": (50, readers(2001, 2300)),
+    "Motor": (100, readers(2201, 2600)),
+    "Puzzle": (40, readers(991, 1010)),
+}
+
+
+def run(command, market, hang_up_on=(), **options):
+    """Runs the command against the market, and returns its result and the questions charged for.
+
+    The questions whose numbers are in `hang_up_on` are charged for, but get no reply.
+    """
+    charged = 0
+
+    class Handler(http.server.BaseHTTPRequestHandler):
+        protocol_version = "HTTP/1.1"
+        disable_nagle_algorithm = True
+
+        def do_GET(self):
+            self.reply({"outlets": [{"name": name, "price": price} for name, (price, _) in market.items()]})
+
+        def do_POST(self):
+            nonlocal charged
+            question = json.loads(self.rfile.read(int(self.headers["Content-Length"])))
+            charged += 1
+            if charged in hang_up_on:
+                self.close_connection = True
+                return
+
+            audience = 0
+            for name in question["outlets"]:
+                audience |= market[name][1]
+            self.reply({"edition": "2026-fall", "people": headcount(audience)})
+
+        def reply(self, value):
+            body = json.dumps(value).encode()
+            self.send_response(200)
+            self.send_header("Content-Length", str(len(body)))
+            self.end_headers()
+            self.wfile.write(body)
+
+        def log_message(self, *_):
+            pass
+
+    with http.server.ThreadingHTTPServer(("127.0.0.1", 0), Handler) as server:
+        threading.Thread(target=server.serve_forever, daemon=True).start()
+        url = f"http://127.0.0.1:{server.server_port}"
+        settings = {"PRICES_URL": url, "AUDIENCE_URL": url, "AUDIENCE_TOKEN": "placeholder-token"}
+        result = subprocess.run(command, env={**os.environ, **settings}, text=True, **options)
+        server.shutdown()
+    return result, charged
+
+
+if __name__ == "__main__":
+    sys.exit(run(sys.argv[1:], SAMPLE)[0].returncode)
