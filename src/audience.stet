@@ -15,6 +15,12 @@ pub type Audience {
   pub readonly spent: Count = 0,
   pub readonly answered: Count = 0,
 }
+  claim @spent <= @allowance
+
+// The number of requests so far, apart from those that the HTTP client says it never sent.
+pub spec fn questions_sent() -> Int {
+  web.Client.send.calls.count(call => call.result is not some(:not_sent(_) | :invalid(_)))
+}
 
 pub type NoAnswer = allowance_spent | interrupted | server_failed(Text)
 
@@ -27,8 +33,12 @@ Question is Json
 
 // Asks how many people these outlets reach, and tries again after a failure that may pass.
 pub fn Audience.ask(edit self, outlets: [Name]) -> Answer {
+  claim @spent == old @spent + questions_sent() and @allowance == old @allowance
+
   var retries = backoff.Backoff.new(max_attempts: 4, first_delay: 500ms)
   loop {
+    invariant @spent == old @spent + questions_sent()
+
     reply = @send_once(outlets)
     if reply is :response(response) and response.ok() {
       answer = response.parse_json<Answer>() catch e {
@@ -48,6 +58,9 @@ pub fn Audience.ask(edit self, outlets: [Name]) -> Answer {
 // Every try may be charged for, so the client mustn't repeat one out of this count's sight. That's
 // why the effect is `:once`, although a question changes nothing.
 fn Audience.send_once(edit self, outlets: [Name]) -> web.SendResult {
+  claim web.Http.send.calls.size <= 1
+  claim @spent == old @spent + questions_sent()
+
   if tasks.is_canceled() { fail NoAnswer.interrupted }
   if @spent >= @allowance { fail NoAnswer.allowance_spent }
 

@@ -6,6 +6,7 @@ import cli
 import io
 import sockets
 import system
+import web
 import ./audience
 import ./campaign
 import ./outlets
@@ -40,6 +41,10 @@ fn complain(exit: Exit, message: Str) -> u8 {
 }
 
 fn run(options: Options) -> u8 {
+  // The allowance is never exceeded, and there's no other way to put a question.
+  claim audience.questions_sent() <= options.questions
+  claim never uses network except [prices.Prices.quote, web.Client.send]
+
   price_server = prices.from_env() catch e { return complain(:bad_setting, "{e}") }
   var meter = audience.from_env(options.questions) catch e { return complain(:bad_setting, "{e}") }
   for_sale = price_server.quote() catch e {

@@ -14,6 +14,8 @@ pub type Gain = Int where it >= 1
 // An outlet, and the number of people that it adds to a plan.
 pub data Addition { outlet: Outlet, gain: Gain }
 
+pub spec fn price_of(plan: [Addition]) -> Usd { plan.sum(addition => addition.outlet.price) }
+
 // Whether `a` adds more people per dollar than `b`, or as many and comes first by name. This
 // multiplies across, so that nothing is rounded and a free outlet needs no special case.
 pub fn is_better(a: Addition, b: Addition) -> Bool {

@@ -4,7 +4,7 @@
 // gain now. The candidates are ranked by those ceilings, and only the leader is ever asked about.
 // Once the leader's ceiling is its gain on the current plan, no other outlet can beat it.
 import json { Json }
-import ./outlets { Addition, Dollars, Gain, Name, Outlet, is_better }
+import ./outlets { Addition, Dollars, Gain, Name, Outlet, is_better, price_of }
 
 pub type People = Int where it >= 0
 
@@ -24,7 +24,9 @@ pub data Plan {
 type Candidate { ceiling: Addition, measured_at: Size? }
 
 // `queue` has the outlets that are affordable and may still add someone.
-pub type Planner { budget: Dollars, pub readonly plan: Plan, queue: Heap<Candidate> }
+pub type Planner { pub readonly budget: Dollars, pub readonly plan: Plan, queue: Heap<Candidate> }
+  claim @plan.cost == price_of(@plan.additions) and @plan.cost <= @budget
+  claim every candidate in @queue.items() { candidate.ceiling.outlet.price <= @budget - @plan.cost }
 
 pub data EditionChange { from: Name, to: Name }
 
