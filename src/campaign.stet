@@ -1,12 +1,33 @@
 // Puts the planner's questions to the audience server, until the plan is complete or can't go on.
 import ./audience { Audience, NoAnswer, questions_sent }
-import ./outlets { Dollars, Outlet, price_of }
+import ./greedy { Person, Population, is_complete, is_greedy, names_in, reach_of }
+import ./outlets { Dollars, Name, Outlet, price_of }
 import ./planner { EditionChange, Plan, Planner, Rejection }
 
 pub type Ending = complete | unanswered(NoAnswer) | rejected(Rejection)
 
 // However the run ended, the plan has the outlets that were settled by then.
 pub data Outcome { plan: Plan, ending: Ending, restart: EditionChange? = none }
+
+// Whether every answer so far from this edition is true of these people. Answers from any other
+// edition may say anything.
+spec fn edition_describes(edition: Name?, people: [Person]) -> Bool {
+  every Audience.ask(_, names) returned answer {
+    if edition == answer.edition { answer.people == reach_of(people, names) }
+  }
+}
+
+spec fn answers_conflict() -> Bool {
+  every people: Population {
+    any Audience.ask(_, names) returned answer { answer.people != reach_of(people, names) }
+  }
+}
+
+spec fn Outcome.is_right_for(self, people: [Person], for_sale: [Outlet], budget: Dollars) -> Bool {
+  is_greedy(people, for_sale, budget, @plan.additions)
+    and @plan.reach == reach_of(people, names_in(@plan.additions))
+    and if @ending is :complete { is_complete(people, for_sale, budget, @plan.additions) }
+}
 
 // If the survey's edition changes, this starts again from nothing with the questions that are left.
 // It does that only once, so that a server that keeps switching can't use up the allowance.
@@ -17,6 +38,16 @@ pub fn build(outlets: [Outlet], budget: Dollars, edit audience: Audience) -> Out
   // Every question that may have been charged for is counted.
   claim audience.spent == old audience.spent + questions_sent()
   claim audience.allowance == old audience.allowance
+
+  // The plan is the one that asking about every outlet would give, by its own edition alone.
+  claim every people: Population {
+    if edition_describes(result.plan.edition, people) {
+      result.is_right_for(people, outlets, budget)
+    }
+  }
+
+  // Answers that could all be true are never called a contradiction.
+  claim if result.ending is :rejected(:reach_fell(..) | :gain_grew(..)) { answers_conflict() }
 
   first = attempt(outlets, budget, edit audience)
   :rejected(:other_edition(change)) = first.ending else return first
@@ -36,10 +67,23 @@ fn attempt(outlets: [Outlet], budget: Dollars, edit audience: Audience) -> Outco
   claim result.plan.cost == price_of(result.plan.additions) and result.plan.cost <= budget
   claim audience.spent == old audience.spent + questions_sent()
   claim audience.allowance == old audience.allowance
+  claim every people: Population {
+    if edition_describes(result.plan.edition, people) {
+      result.is_right_for(people, outlets, budget)
+    }
+  }
+
+  claim if result.ending is :rejected(:reach_fell(..) | :gain_grew(..)) { answers_conflict() }
 
   var planner = Planner.new(outlets, budget)
   while planner.question() is some(names) {
     invariant audience.spent == old audience.spent + questions_sent()
+
+    invariant planner.budget == budget and planner.for_sale == outlets
+    invariant if planner.plan.edition is none { not Audience.ask returned _ }
+    invariant every people: Population {
+      if edition_describes(planner.plan.edition, people) { planner.agrees_with(people) }
+    }
 
     answer = audience.ask(names) catch e {
       return Outcome { plan: planner.plan, ending: :unanswered(e) }

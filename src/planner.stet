@@ -3,8 +3,13 @@
 // An outlet's gain can only shrink as the plan grows, so its last known gain is a ceiling on its
 // gain now. The candidates are ranked by those ceilings, and only the leader is ever asked about.
 // Once the leader's ceiling is its gain on the current plan, no other outlet can beat it.
+part proofs/planner
+
 import json { Json }
-import ./outlets { Addition, Dollars, Gain, Name, Outlet, is_better, price_of }
+import ./greedy { Person, Population, gain_of, names_in, reach_of }
+import ./outlets {
+  Addition, Dollars, Gain, Name, Outlet, Usd, is_better, price_of, ranking_is_an_order,
+}
 
 pub type People = Int where it >= 0
 
@@ -24,9 +29,15 @@ pub data Plan {
 type Candidate { ceiling: Addition, measured_at: Size? }
 
 // `queue` has the outlets that are affordable and may still add someone.
-pub type Planner { pub readonly budget: Dollars, pub readonly plan: Plan, queue: Heap<Candidate> }
+pub type Planner {
+  pub readonly budget: Dollars,
+  pub readonly for_sale: ProofOnly<List<Outlet>>,
+  pub readonly plan: Plan,
+  queue: Heap<Candidate>,
+}
   claim @plan.cost == price_of(@plan.additions) and @plan.cost <= @budget
   claim every candidate in @queue.items() { candidate.ceiling.outlet.price <= @budget - @plan.cost }
+  claim is_heap(@queue.items(), leads)
 
 pub data EditionChange { from: Name, to: Name }
 
@@ -43,12 +54,26 @@ fn unmeasured(outlet: Outlet) -> Candidate {
 }
 
 pub fn Planner.new(outlets: [Outlet], budget: Dollars) -> Planner {
+  claim result.budget == budget and result.for_sale == outlets and result.plan.edition is none
+  claim every people: Population { result.agrees_with(people) }
+
   candidates = outlets.filter(outlet => outlet.price <= budget).map(unmeasured)
-  Planner { budget, plan: Plan {}, queue: Heap.of(candidates, leads) }
+  proof leads_is_an_order(candidates)
+  Planner {
+    budget,
+    for_sale: proof_only(outlets),
+    plan: Plan {},
+    queue: Heap.of(candidates, leads),
+  }
 }
 
 // Returns the outlets whose combined audience is needed next, or none if the plan is complete.
 pub fn Planner.question(self) -> List<Name>? {
+  claim (result is none) == (@queue.size == 0)
+  claim if result is some(names) {
+    names == names_in(@plan.additions) + [@queue.items()[0].ceiling.outlet.name]
+  }
+
   leader = try @queue.peek()
   var names = @plan.additions.map(addition => addition.outlet.name)
   names.push(leader.ceiling.outlet.name)
@@ -57,6 +82,19 @@ pub fn Planner.question(self) -> List<Name>? {
 
 // Takes the answer to `question()`, and adds an outlet to the plan if that settles one.
 pub fn Planner.learn(edit self, answer: Answer) {
+  claim @budget == old @budget and @for_sale == old @for_sale
+  claim if fails { identical(self, old self) }
+  claim if succeeds { @plan.edition == answer.edition }
+  claim (fails Rejection(:other_edition(_)))
+    == (old @plan.edition is some(edition) and edition != answer.edition)
+
+  // A true answer from the plan's edition is never rejected, and keeps the plan right.
+  claim every people: Population {
+    if (old self).agrees_with(people) and (old self).is_true_answer(people, answer) {
+      @agrees_with(people) and (succeeds or fails Rejection(:other_edition(_)))
+    }
+  }
+
   leader = @queue.peek() else panic("a complete plan has no question to answer")
   outlet = leader.ceiling.outlet
   if @plan.edition is some(edition) and edition != answer.edition {
@@ -64,6 +102,10 @@ pub fn Planner.learn(edit self, answer: Answer) {
   }
 
   gain = answer.people - @plan.reach
+  prove every people: Population { gain_of(people, @plan.additions, outlet) >= 0 } by {
+    greedy.gain_only_shrinks(people, @plan.additions, leader.ceiling, outlet)
+  }
+
   if gain < 0 {
     fail Rejection.reach_fell(outlet.name, @plan.reach, answer.people)
   }
@@ -73,26 +115,122 @@ pub fn Planner.learn(edit self, answer: Answer) {
   }
 
   @plan.edition = answer.edition
-  if gain == 0 {
-    @queue.pop(leads)
-  } else {
-    measured = Candidate { ceiling: Addition { outlet, gain }, measured_at: @plan.additions.size }
-    @queue.replace_first(measured, leads)
-  }
-
+  @set_leaders_gain(gain)
   @add_leader_if_settled()
 }
 
+fn Planner.set_leaders_gain(edit self, gain: People) {
+  require @queue.size > 0
+  claim identical(self, Planner { ..old self, queue: @queue })
+  claim every people: Population {
+    if (old self).agrees_with(people)
+        and gain == gain_of(people, @plan.additions, (old @queue).items()[0].ceiling.outlet) {
+      @agrees_with(people)
+    }
+  }
+
+  spec queued = @queue.items()
+  proof leads_is_an_order(queued)
+  leader = @queue.pop(leads) else panic("the queue isn't empty")
+  spec rest = @queue.items()
+  prove every candidate in queued { identical(candidate, leader) or rest.has(candidate) }
+  if gain == 0 { return }
+
+  measured = Candidate {
+    ceiling: Addition { ..leader.ceiling, gain },
+    measured_at: @plan.additions.size,
+  }
+
+  proof leads_is_an_order(rest + [measured])
+  spec pushed = measured
+  @queue.push(measured, leads)
+  prove every candidate in rest { @queue.items().has(candidate) }
+  prove @queue.items().has(pushed)
+}
+
 fn Planner.add_leader_if_settled(edit self) {
+  claim @budget == old @budget and @for_sale == old @for_sale and @plan.edition == old @plan.edition
+  claim every people: Population {
+    if (old self).agrees_with(people) { @agrees_with(people) }
+  }
+
   leader = @queue.peek() else return
   if leader.measured_at != @plan.additions.size { return }
 
+  spec queued = @queue.items()
+  spec earlier = @plan.additions
+  proof leads_is_an_order(queued)
   addition = leader.ceiling
   @queue.pop(leads)
+  spec rest = @queue.items()
+  prove every candidate in queued { identical(candidate, queued[0]) or rest.has(candidate) }
   @plan.cost += addition.outlet.price
   @plan.reach += addition.gain
   @plan.additions.push(addition)
 
   money_left = @budget - @plan.cost
+  proof leads_is_an_order(rest)
   @queue.retain(candidate => candidate.ceiling.outlet.price <= money_left, leads)
+  proof leads_is_an_order(@queue.items())
+  prove every candidate in @queue.items() { queued.has(candidate) }
+  prove every candidate in rest {
+    if candidate.ceiling.outlet.price <= money_left { @queue.items().has(candidate) }
+  }
+
+  prove every people: Population {
+    if (old self).agrees_with(people) { @agrees_with(people) }
+  } by {
+    settled_leader_is_best(people, @for_sale, @budget, earlier, queued)
+    greedy.stays_greedy(people, @for_sale, @budget, earlier, queued[0].ceiling)
+    ceilings_outlast_a_pick(people, @for_sale, @budget, earlier, queued, @queue.items())
+  }
+}
+
+// ## Terms for the claims
+
+// Whether the plan so far is the right one for these people, and the queue is true of them.
+pub spec fn Planner.agrees_with(self, people: [Person]) -> Bool {
+  @plan.reach == reach_of(people, names_in(@plan.additions))
+    and greedy.is_greedy(people, @for_sale, @budget, @plan.additions)
+    and ceilings_hold(people, @for_sale, @plan.additions, @queue.items())
+    and none_is_missing(people, @for_sale, @budget, @plan.additions, @queue.items())
+}
+
+pub spec fn Planner.is_true_answer(self, people: [Person], answer: Answer) -> Bool {
+  @queue.size > 0
+    and answer.people
+      == reach_of(people, names_in(@plan.additions) + [@queue.items()[0].ceiling.outlet.name])
+}
+
+spec fn ceiling_holds(people: [Person], plan: [Addition], candidate: Candidate) -> Bool {
+  gain = gain_of(people, plan, candidate.ceiling.outlet)
+  gain <= candidate.ceiling.gain
+    and if candidate.measured_at is some(size) {
+      size < plan.size or (size == plan.size and gain == candidate.ceiling.gain)
+    }
+}
+
+spec fn ceilings_hold(
+  people: [Person],
+  for_sale: [Outlet],
+  plan: [Addition],
+  queue: [Candidate],
+) -> Bool {
+  every candidate in queue {
+    for_sale.has(candidate.ceiling.outlet) and ceiling_holds(people, plan, candidate)
+  }
+}
+
+spec fn none_is_missing(
+  people: [Person],
+  for_sale: [Outlet],
+  budget: Usd,
+  plan: [Addition],
+  queue: [Candidate],
+) -> Bool {
+  every outlet in for_sale {
+    if greedy.is_eligible(people, budget, plan, outlet) {
+      any candidate in queue { candidate.ceiling.outlet == outlet }
+    }
+  }
 }

@@ -1,0 +1,82 @@
+// The lemmas behind the planner's claims.
+part of planner
+
+proof fn leads_is_an_order(queue: [Candidate]) {
+  claim is_strict_weak_order(queue, leads)
+  prove every a in queue {
+    every b in queue {
+      every c in queue {
+        not (leads(a, b) and leads(b, a)) and if leads(a, c) { leads(a, b) or leads(b, c) }
+      }
+    }
+  } by {
+    ranking_is_an_order(a.ceiling, b.ceiling, c.ceiling)
+  }
+}
+
+proof fn cannot_win_below_ceiling(gain: Int, ceiling: Addition, pick: Addition) {
+  claim if gain <= ceiling.gain and not is_better(ceiling, pick) {
+    not greedy.beats(gain, ceiling.outlet, pick)
+  }
+}
+
+proof fn settled_leader_is_best(
+  people: [Person],
+  for_sale: [Outlet],
+  budget: Usd,
+  plan: [Addition],
+  queue: [Candidate],
+) {
+  require queue.size > 0 and is_heap(queue, leads) and queue[0].measured_at == plan.size
+  require price_of(plan) + queue[0].ceiling.outlet.price <= budget
+  require ceilings_hold(people, for_sale, plan, queue)
+    and none_is_missing(people, for_sale, budget, plan, queue)
+  claim greedy.is_best_next(people, for_sale, budget, plan, queue[0].ceiling)
+
+  leads_is_an_order(queue)
+  heap_root_is_minimum(queue, leads)
+  prove every rival in queue {
+    not greedy.beats(
+      gain_of(people, plan, rival.ceiling.outlet),
+      rival.ceiling.outlet,
+      queue[0].ceiling,
+    )
+  } by {
+    cannot_win_below_ceiling(
+      gain_of(people, plan, rival.ceiling.outlet),
+      rival.ceiling,
+      queue[0].ceiling,
+    )
+  }
+}
+
+proof fn ceilings_outlast_a_pick(
+  people: [Person],
+  for_sale: [Outlet],
+  budget: Usd,
+  plan: [Addition],
+  queue: [Candidate],
+  kept: [Candidate],
+) {
+  require queue.size > 0
+  require ceilings_hold(people, for_sale, plan, queue)
+    and none_is_missing(people, for_sale, budget, plan, queue)
+  require every candidate in kept { queue.has(candidate) }
+  require every candidate in queue {
+    kept.has(candidate)
+      or candidate == queue[0]
+      or price_of(plan + [queue[0].ceiling]) + candidate.ceiling.outlet.price > budget
+  }
+
+  claim ceilings_hold(people, for_sale, plan + [queue[0].ceiling], kept)
+  claim none_is_missing(people, for_sale, budget, plan + [queue[0].ceiling], kept)
+
+  pick = queue[0].ceiling
+  prove every outlet in for_sale {
+    gain_of(people, plan + [pick], outlet) <= gain_of(people, plan, outlet)
+  } by {
+    greedy.gain_only_shrinks(people, plan, pick, outlet)
+  }
+
+  greedy.gain_only_shrinks(people, plan, pick, pick.outlet)
+}
