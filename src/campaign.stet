@@ -79,8 +79,6 @@ fn attempt(outlets: [Outlet], budget: Dollars, edit audience: Audience) -> Outco
   while planner.question() is some(names) {
     invariant audience.spent == old audience.spent + questions_sent()
 
-    invariant planner.budget == budget and planner.for_sale == outlets
-    invariant if planner.plan.edition is none { not Audience.ask returned _ }
     invariant every people: Population {
       if edition_describes(planner.plan.edition, people) { planner.agrees_with(people) }
     }

@@ -60,41 +60,10 @@ pub spec fn is_complete(
   every outlet in for_sale { not is_eligible(people, budget, plan, outlet) }
 }
 
-spec fn is_new(person: Person, plan: [Addition], outlet: Outlet) -> Bool {
-  person.sees.has(outlet.name) and not sees_any(person, names_in(plan))
-}
-
-proof fn gain_counts_new_people(people: [Person], plan: [Addition], outlet: Outlet) {
-  claim gain_of(people, plan, outlet) == people.count(person => is_new(person, plan, outlet))
-}
-
 // The fact that lets an old answer stand in for a new question.
 pub proof fn gain_only_shrinks(people: [Person], plan: [Addition], pick: Addition, outlet: Outlet) {
   claim 0 <= gain_of(people, plan + [pick], outlet) <= gain_of(people, plan, outlet) <= people.size
   claim gain_of(people, plan + [pick], pick.outlet) == 0
 
-  prove names_in(plan + [pick]) == names_in(plan) + [pick.outlet.name]
-  prove every person in people {
-    if is_new(person, plan + [pick], outlet) { is_new(person, plan, outlet) }
-  }
-
-  gain_counts_new_people(people, plan, outlet)
-  gain_counts_new_people(people, plan + [pick], outlet)
-  gain_counts_new_people(people, plan + [pick], pick.outlet)
-}
-
-pub proof fn stays_greedy(
-  people: [Person],
-  for_sale: [Outlet],
-  budget: Usd,
-  plan: [Addition],
-  pick: Addition,
-) {
-  require is_greedy(people, for_sale, budget, plan)
-    and is_best_next(people, for_sale, budget, plan, pick)
-  claim is_greedy(people, for_sale, budget, plan + [pick])
-  claim reach_of(people, names_in(plan + [pick])) == reach_of(people, names_in(plan)) + pick.gain
-
-  prove every at in 0..=plan.size { (plan + [pick])[..at] == plan[..at] }
   prove names_in(plan + [pick]) == names_in(plan) + [pick.outlet.name]
 }

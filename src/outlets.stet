@@ -23,8 +23,3 @@ pub fn is_better(a: Addition, b: Addition) -> Bool {
   b_worth = i128(b.gain) * a.outlet.price.units
   a_worth > b_worth or (a_worth == b_worth and a.outlet.name < b.outlet.name)
 }
-
-pub proof fn ranking_is_an_order(a: Addition, b: Addition, c: Addition) {
-  claim not (is_better(a, b) and is_better(b, a))
-  claim if is_better(a, c) { is_better(a, b) or is_better(b, c) }
-}

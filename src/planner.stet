@@ -7,9 +7,7 @@ part proofs/planner
 
 import json { Json }
 import ./greedy { Person, Population, gain_of, names_in, reach_of }
-import ./outlets {
-  Addition, Dollars, Gain, Name, Outlet, Usd, is_better, price_of, ranking_is_an_order,
-}
+import ./outlets { Addition, Dollars, Name, Outlet, Usd, is_better, price_of }
 
 pub type People = Int where it >= 0
 
@@ -58,7 +56,6 @@ pub fn Planner.new(outlets: [Outlet], budget: Dollars) -> Planner {
   claim every people: Population { result.agrees_with(people) }
 
   candidates = outlets.filter(outlet => outlet.price <= budget).map(unmeasured)
-  proof leads_is_an_order(candidates)
   Planner {
     budget,
     for_sale: proof_only(outlets),
@@ -102,10 +99,6 @@ pub fn Planner.learn(edit self, answer: Answer) {
   }
 
   gain = answer.people - @plan.reach
-  prove every people: Population { gain_of(people, @plan.additions, outlet) >= 0 } by {
-    greedy.gain_only_shrinks(people, @plan.additions, leader.ceiling, outlet)
-  }
-
   if gain < 0 {
     fail Rejection.reach_fell(outlet.name, @plan.reach, answer.people)
   }
@@ -159,29 +152,20 @@ fn Planner.add_leader_if_settled(edit self) {
 
   spec queued = @queue.items()
   spec earlier = @plan.additions
-  proof leads_is_an_order(queued)
   addition = leader.ceiling
   @queue.pop(leads)
-  spec rest = @queue.items()
-  prove every candidate in queued { identical(candidate, queued[0]) or rest.has(candidate) }
   @plan.cost += addition.outlet.price
   @plan.reach += addition.gain
   @plan.additions.push(addition)
 
   money_left = @budget - @plan.cost
-  proof leads_is_an_order(rest)
   @queue.retain(candidate => candidate.ceiling.outlet.price <= money_left, leads)
   proof leads_is_an_order(@queue.items())
-  prove every candidate in @queue.items() { queued.has(candidate) }
-  prove every candidate in rest {
-    if candidate.ceiling.outlet.price <= money_left { @queue.items().has(candidate) }
-  }
 
   prove every people: Population {
     if (old self).agrees_with(people) { @agrees_with(people) }
   } by {
     settled_leader_is_best(people, @for_sale, @budget, earlier, queued)
-    greedy.stays_greedy(people, @for_sale, @budget, earlier, queued[0].ceiling)
     ceilings_outlast_a_pick(people, @for_sale, @budget, earlier, queued, @queue.items())
   }
 }

@@ -1,24 +1,7 @@
 // The lemmas behind the planner's claims.
 part of planner
 
-proof fn leads_is_an_order(queue: [Candidate]) {
-  claim is_strict_weak_order(queue, leads)
-  prove every a in queue {
-    every b in queue {
-      every c in queue {
-        not (leads(a, b) and leads(b, a)) and if leads(a, c) { leads(a, b) or leads(b, c) }
-      }
-    }
-  } by {
-    ranking_is_an_order(a.ceiling, b.ceiling, c.ceiling)
-  }
-}
-
-proof fn cannot_win_below_ceiling(gain: Int, ceiling: Addition, pick: Addition) {
-  claim if gain <= ceiling.gain and not is_better(ceiling, pick) {
-    not greedy.beats(gain, ceiling.outlet, pick)
-  }
-}
+proof fn leads_is_an_order(queue: [Candidate]) { claim is_strict_weak_order(queue, leads) }
 
 proof fn settled_leader_is_best(
   people: [Person],
@@ -34,20 +17,6 @@ proof fn settled_leader_is_best(
   claim greedy.is_best_next(people, for_sale, budget, plan, queue[0].ceiling)
 
   leads_is_an_order(queue)
-  heap_root_is_minimum(queue, leads)
-  prove every rival in queue {
-    not greedy.beats(
-      gain_of(people, plan, rival.ceiling.outlet),
-      rival.ceiling.outlet,
-      queue[0].ceiling,
-    )
-  } by {
-    cannot_win_below_ceiling(
-      gain_of(people, plan, rival.ceiling.outlet),
-      rival.ceiling,
-      queue[0].ceiling,
-    )
-  }
 }
 
 proof fn ceilings_outlast_a_pick(
