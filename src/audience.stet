@@ -49,7 +49,15 @@ pub fn Audience.ask(edit self, outlets: [Name]) -> Answer {
       return answer
     }
 
-    if may_pass(reply) and @spent < @allowance and retries.wait(requested_pause(reply)) { continue }
+    if may_pass(reply) and @spent < @allowance and retries.retries_left > 0 {
+      pause = requested_pause(reply)
+      if pause > 0s {
+        Log.line("who-else: the audience server asked for a wait of {pause}")
+      }
+
+      if retries.wait(pause) { continue }
+    }
+
     if tasks.is_canceled() { fail NoAnswer.interrupted }
     fail NoAnswer.server_failed(reply.describe())
   }

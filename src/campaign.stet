@@ -4,7 +4,7 @@ import ./greedy { Person, Population, is_complete, is_greedy, names_in, reach_of
 import ./outlets { Dollars, Name, Outlet, price_of }
 import ./planner { EditionChange, Plan, Planner, Rejection }
 
-pub type Ending = complete | unanswered(NoAnswer) | rejected(Rejection)
+pub type Ending = complete | unanswered(outlet: Name, NoAnswer) | rejected(Rejection)
 
 // However the run ended, the plan has the outlets that were settled by then.
 pub data Outcome { plan: Plan, ending: Ending, restart: EditionChange? = none }
@@ -84,7 +84,8 @@ fn attempt(outlets: [Outlet], budget: Dollars, edit audience: Audience) -> Outco
     }
 
     answer = audience.ask(names) catch e {
-      return Outcome { plan: planner.plan, ending: :unanswered(e) }
+      candidate = names[names.size - 1]
+      return Outcome { plan: planner.plan, ending: :unanswered(candidate, e) }
     }
 
     planner.learn(answer) catch e { return Outcome { plan: planner.plan, ending: :rejected(e) } }

@@ -31,9 +31,9 @@ table Exit         | code: u8 {
 }
 
 table exit_after(ending: campaign.Ending) -> Exit {
-  :complete                     => :complete
-  :unanswered(:allowance_spent) => :out_of_questions
-  else                          => :stopped
+  :complete                        => :complete
+  :unanswered(_, :allowance_spent) => :out_of_questions
+  else                             => :stopped
 }
 
 fn complain(exit: Exit, message: Str) -> u8 {

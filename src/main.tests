@@ -219,6 +219,27 @@ test "questions whose replies come too late are reported as spent" {
   })
 }
 
+test "a refused question is reported with the outlet that it was about" {
+  with_servers(() => {
+    set_peer("audience", :status(404))
+    run = run_command("--budget 350 --questions 3")
+    expect run.exit_code == 3 and run.stderr.contains("no answer about Puzzle: ")
+    expect run.stderr.contains("404")
+  })
+}
+
+test "a wait that the server asks for is announced" {
+  with_servers(() => {
+    set_peer_behavior("audience", Behavior {
+      response: :status(429),
+      headers: [("retry-after", "90")],
+    })
+
+    run = run_command("--budget 350 --questions 2")
+    expect run.stderr.count("the audience server asked for a wait of ") == 1
+  })
+}
+
 test "a server that's down costs no questions" {
   with_servers(() => {
     set_peer("audience", :down)

@@ -64,7 +64,8 @@ pub fn Planner.new(outlets: [Outlet], budget: Dollars) -> Planner {
   }
 }
 
-// Returns the outlets whose combined audience is needed next, or none if the plan is complete.
+// Returns the outlets whose combined audience is needed next, which are the plan's and then one
+// candidate. Returns none if the plan is complete.
 pub fn Planner.question(self) -> List<Name>? {
   claim (result is none) == (@queue.size == 0)
   claim if result is some(names) {

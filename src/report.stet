@@ -63,9 +63,10 @@ fn questions_spent(audience: Audience) -> Text {
 pub fn problem(ending: Ending) -> Text? {
   match ending {
     :complete => none
-    :unanswered(:allowance_spent) => "the questions ran out before the next outlet was settled"
-    :unanswered(:interrupted) => "interrupted"
-    :unanswered(:server_failed(reason)) => "the audience server gave no answer: {reason}"
+    :unanswered(_, :allowance_spent) => "the questions ran out before the next outlet was settled"
+    :unanswered(_, :interrupted) => "interrupted"
+    :unanswered(outlet, :server_failed(reason)) =>
+      "the audience server gave no answer about {outlet}: {reason}"
     :rejected(:other_edition(change)) =>
       "{edition_change(change)}, which is its second change in this run"
     :rejected(:reach_fell(outlet, from, to)) =>
