@@ -20,3 +20,20 @@
 5. I don't pay to ask about an outlet that earlier answers or my budget have already ruled out.
 6. If the run stops early, I'm told so, and still get the outlets that were settled and the count of
    questions spent. No outlet is a guess.
+
+## Other rules
+- Names are compared by Unicode code point, so "Zine" comes before "eNews" in a tie.
+- An outlet that doesn't fit the money left is passed over, and cheaper ones can still be added.
+- An outlet that adds nobody is never added, even if it's free.
+- A free outlet that adds someone comes before any that costs money. Free ones tie with each other.
+- Prices are fetched once for each run. The whole list is refused if it has a name twice, an empty
+  name, a negative price or a fraction of a cent, or is over the HTTP client's 16 MB.
+- A question is tried up to four times, for 10 s each, after a lost reply or a 408, 429, 500, 502,
+  503 or 504. Retry-After is obeyed, up to a day. Any other failure stops the run, even a refusal of
+  one outlet, since that outlet might have been the next pick.
+- An answer in which the reach fell or a gain grew stops the run, even by one person. So the audience
+  server mustn't round its counts.
+- The answer that reveals a new edition is spent, but not used.
+- If the plan was started again and can't be finished, the one with more outlets is printed, or the
+  newer in a tie. The report names its edition.
+- Ctrl-C prints the plan so far, and counts a question that was under way as spent.
