@@ -33,7 +33,8 @@
   one outlet, since that outlet might have been the next pick.
 - An answer in which the reach fell or a gain grew stops the run, even by one person. So the audience
   server mustn't round its counts.
-- The answer that reveals a new edition is spent, but not used.
+- The answer that reveals a new edition is spent, and its count isn't used. Every later answer has to
+  come from that edition, so one stray answer from another edition is two changes, and stops the run.
 - If the plan was started again and can't be finished, the one with more outlets is printed, or the
   newer in a tie. The report names its edition.
 - Ctrl-C prints the plan so far, and counts a question that was under way as spent.

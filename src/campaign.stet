@@ -49,11 +49,13 @@ pub fn build(outlets: [Outlet], budget: Dollars, edit audience: Audience) -> Out
   // Answers that could all be true are never called a contradiction.
   claim if result.ending is :rejected(:reach_fell(..) | :gain_grew(..)) { answers_conflict() }
 
-  first = attempt(outlets, budget, edit audience)
+  first = attempt(outlets, budget, none, edit audience)
   :rejected(:other_edition(change)) = first.ending else return first
 
+  // This is held to the new edition from its first answer, or a change there would go unseen.
+  second = attempt(outlets, budget, change.to, edit audience)
+
   // Both plans have been paid for, so if neither is complete, keep the one that got further.
-  second = attempt(outlets, budget, edit audience)
   keeps_second =
     second.ending is :complete or second.plan.additions.size >= first.plan.additions.size
   Outcome {
@@ -63,7 +65,7 @@ pub fn build(outlets: [Outlet], budget: Dollars, edit audience: Audience) -> Out
   }
 }
 
-fn attempt(outlets: [Outlet], budget: Dollars, edit audience: Audience) -> Outcome {
+fn attempt(outlets: [Outlet], budget: Dollars, edition: Name?, edit audience: Audience) -> Outcome {
   claim result.plan.cost == price_of(result.plan.additions) and result.plan.cost <= budget
   claim audience.spent == old audience.spent + questions_sent()
   claim audience.allowance == old audience.allowance
@@ -75,7 +77,7 @@ fn attempt(outlets: [Outlet], budget: Dollars, edit audience: Audience) -> Outco
 
   claim if result.ending is :rejected(:reach_fell(..) | :gain_grew(..)) { answers_conflict() }
 
-  var planner = Planner.new(outlets, budget)
+  var planner = Planner.new(outlets, budget, edition)
   while planner.question() is some(names) {
     invariant audience.spent == old audience.spent + questions_sent()
 

@@ -8,12 +8,12 @@ import ./markets { Title, newsstand, title }
 
 // ## The fake servers
 
-// The first `spring_answers` questions are answered from `market`, and the rest from
-// `fall_market()`. With `alternates`, the two take turns.
+// The spring edition describes `market`, and the others describe `fall_market()`.
+type Edition = spring | fall | winter
+
 shared type Servers {
   market: List<Title> = newsstand(),
-  spring_answers: Int = Int.max_value(),
-  alternates: Bool = false,
+  editions: List<Edition> = [:spring],   // for each question in turn, and the last for all the rest
   wrong_answers: Map<Int, Int> = Map(),  // by the question's number
   charged: Int = 0,
 }
@@ -40,12 +40,11 @@ Servers is Peers {
     expect request.route == ["POST", "reach"]
     expect request.header("authorization") == "Bearer placeholder-token"
     asked = json.try_decode<Asked>(request.body) else panic("a question is JSON")
+    edition = @editions[min(@charged, @editions.size - 1)]
     @charged += 1
-    is_spring = if @alternates { @charged % 2 == 1 } else { @charged <= @spring_answers }
-    edition = if is_spring { "spring" } else { "fall" }
-    market = if is_spring { @market } else { fall_market() }
+    market = if edition is :spring { @market } else { fall_market() }
     people = @wrong_answers.get(@charged) else markets.people_reached(market, asked.outlets)
-    FakeResponse { body: json.object().put("edition", edition).put("people", people).finish() }
+    FakeResponse { body: json.object().put("edition", edition.name).put("people", people).finish() }
   }
 }
 
@@ -54,8 +53,11 @@ with Peers = Servers {}
 
 fn Servers.sell(edit self, take market: List<Title>) { @market = market }
 
-fn Servers.change_edition_after(edit self, answers: Int) { @spring_answers = answers }
-fn Servers.alternate_editions(edit self) { @alternates = true }
+fn Servers.answer_from(edit self, take editions: List<Edition>) { @editions = editions }
+
+fn Servers.change_edition_after(edit self, answers: Int) {
+  @editions = List.filled(answers, Edition.spring) + [:fall]
+}
 
 fn Servers.answer_wrongly(edit self, question: Int, people: Int) {
   @wrong_answers[question] = people
@@ -170,10 +172,51 @@ test "if the new edition's plan can't be finished, the one that got further is p
 }
 
 test "a server that keeps switching editions doesn't use up the allowance" {
-  Peers.alternate_editions()
+  Peers.answer_from(List.filled_by(1000, at => Edition.all[at % 2]))
   with_servers(() => {
     run = run_command("--budget 350 --questions 1000")
-    expect run.exit_code == 3 and run.stderr.contains("second change") and Peers.charged == 4
+    expect run.exit_code == 3 and run.stderr.contains("second change") and Peers.charged == 3
+  })
+}
+
+test "one stray answer from another edition is two changes" {
+  Peers.answer_from([:spring, :spring, :spring, :fall, :spring])
+  with_servers(() => {
+    stdout = """
+      Plan: INCOMPLETE, 0 outlets
+      Reach: 0 people
+      Cost: $0.00 of $350.00
+      Survey edition: fall
+      Started again: the edition changed from spring to fall
+      Questions spent: 5 of 50
+
+      """
+    stderr =
+      "who-else: the edition changed from fall to spring, which is its second change in this run\n"
+    expect run_command("--budget 350 --questions 50")
+      == CommandResult { exit_code: 3, stdout, stderr }
+  })
+}
+
+test "whenever a second change comes, its answer is the last that's paid for" {
+  (spring_answers, fall_answers) = (each(1, 5, 8), each(1, 2, 6, 9))
+  third = each(Edition.spring, Edition.winter)
+  Peers.answer_from(
+    List.filled(spring_answers, Edition.spring) + List.filled(fall_answers, Edition.fall) + [third]
+  )
+  with_servers(() => {
+    run = run_command("--budget 350 --questions 50")
+    expect run.exit_code == 3 and Peers.charged == spring_answers + fall_answers + 1
+    expect run.stderr.contains("from fall to {third.name}, which is its second change")
+    expect_rules_kept(run, 50)
+  })
+}
+
+test "a new edition is named even if no question is left for it" {
+  Peers.change_edition_after(1)
+  with_servers(() => {
+    run = run_command("--budget 350 --questions 2")
+    expect run.exit_code == 1 and run.stdout.contains("Survey edition: fall\nStarted again")
   })
 }
 

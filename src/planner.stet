@@ -15,7 +15,7 @@ pub type People = Int where it >= 0
 pub data Answer { edition: Name, people: People }
 pub Answer is Json
 
-// The edition is none until there has been an answer.
+// The edition is none until the run has had an answer.
 pub data Plan {
   edition: Name? = none,
   additions: List<Addition> = [],
@@ -51,15 +51,16 @@ fn unmeasured(outlet: Outlet) -> Candidate {
   Candidate { ceiling: Addition { outlet, gain: Int.max_value() }, measured_at: none }
 }
 
-pub fn Planner.new(outlets: [Outlet], budget: Dollars) -> Planner {
-  claim result.budget == budget and result.for_sale == outlets and result.plan.edition is none
+// With no `edition`, the first answer decides which one the plan is by.
+pub fn Planner.new(outlets: [Outlet], budget: Dollars, edition: Name? = none) -> Planner {
+  claim result.budget == budget and result.for_sale == outlets and result.plan.edition == edition
   claim every people: Population { result.agrees_with(people) }
 
   candidates = outlets.filter(outlet => outlet.price <= budget).map(unmeasured)
   Planner {
     budget,
     for_sale: proof_only(outlets),
-    plan: Plan {},
+    plan: Plan { edition },
     queue: Heap.of(candidates, leads),
   }
 }
