@@ -1,5 +1,6 @@
 // Puts the planner's questions to the audience server, until the plan is complete or can't go on.
 import ./audience { Audience, NoAnswer, questions_sent }
+import ./editions { all_from, changed_twice, editions_seen, all_but_last_from }
 import ./greedy { Person, Population, is_complete, is_greedy, names_in, reach_of }
 import ./outlets { Dollars, Name, Outlet, price_of }
 import ./planner { EditionChange, Plan, Planner, Rejection }
@@ -17,10 +18,8 @@ spec fn edition_describes(edition: Name?, people: [Person]) -> Bool {
   }
 }
 
-spec fn answers_conflict() -> Bool {
-  every people: Population {
-    any Audience.ask(_, names) returned answer { answer.people != reach_of(people, names) }
-  }
+spec fn answers_conflict(edition: Name?) -> Bool {
+  every people: Population { not edition_describes(edition, people) }
 }
 
 spec fn Outcome.is_right_for(self, people: [Person], for_sale: [Outlet], budget: Dollars) -> Bool {
@@ -46,8 +45,26 @@ pub fn build(outlets: [Outlet], budget: Dollars, edit audience: Audience) -> Out
     }
   }
 
-  // Answers that could all be true are never called a contradiction.
-  claim if result.ending is :rejected(:reach_fell(..) | :gain_grew(..)) { answers_conflict() }
+  // An edition's answers are never called a contradiction if they could all be true.
+  claim if result.ending is :rejected(:reach_fell(..) | :gain_grew(..)) {
+    last Audience.ask returned answer and answers_conflict(answer.edition)
+  }
+
+  // A second change of edition stops the run at once, and a first one doesn't.
+  claim before Audience.ask(_, _) { not changed_twice(editions_seen()) }
+  claim (result.ending is :rejected(:other_edition(_))) == changed_twice(editions_seen())
+
+  // A restart is reported if the answers came from more than one edition, and only then.
+  claim match result.restart {
+    none => every seen in editions_seen() { seen is none or seen == result.plan.edition }
+    some(change) => editions_seen().has(change.from)
+      and editions_seen().has(change.to)
+      and change.from != change.to
+  }
+
+  claim if result.restart is some(change) and result.ending is :complete {
+    result.plan.edition == change.to
+  }
 
   first = attempt(outlets, budget, none, edit audience)
   :rejected(:other_edition(change)) = first.ending else return first
@@ -75,12 +92,32 @@ fn attempt(outlets: [Outlet], budget: Dollars, edition: Name?, edit audience: Au
     }
   }
 
-  claim if result.ending is :rejected(:reach_fell(..) | :gain_grew(..)) { answers_conflict() }
+  claim if result.ending is :rejected(:reach_fell(..) | :gain_grew(..)) {
+    last Audience.ask returned answer and answers_conflict(answer.edition)
+  }
+
+  // It ends at the first answer that's from another edition than the plan's.
+  claim result.restart is none and (edition is none or result.plan.edition == edition)
+  claim before Audience.ask(_, _) {
+    all_from(edition else editions_seen().first() else none, editions_seen())
+  }
+
+  claim match result.ending {
+    :complete => all_from(result.plan.edition, editions_seen())
+    :unanswered(..) => all_but_last_from(result.plan.edition, none, editions_seen())
+    :rejected(:other_edition(change)) => all_but_last_from(change.from, change.to, editions_seen())
+      and result.plan.edition == change.from
+      and change.from != change.to
+      and (edition is not none or editions_seen().size > 1)
+    :rejected(_) => all_from(result.plan.edition, editions_seen())
+  }
 
   var planner = Planner.new(outlets, budget, edition)
   while planner.question() is some(names) {
     invariant audience.spent == old audience.spent + questions_sent()
 
+    invariant all_from(planner.plan.edition, editions_seen())
+    invariant planner.plan.edition == edition or (edition is none and editions_seen().size > 0)
     invariant every people: Population {
       if edition_describes(planner.plan.edition, people) { planner.agrees_with(people) }
     }

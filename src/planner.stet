@@ -36,6 +36,10 @@ pub type Planner {
   claim @plan.cost == price_of(@plan.additions) and @plan.cost <= @budget
   claim every candidate in @queue.items() { candidate.ceiling.outlet.price <= @budget - @plan.cost }
   claim is_heap(@queue.items(), leads)
+  claim if @plan.edition is none {
+    @plan.reach == 0
+      and every candidate in @queue.items() { candidate.ceiling.gain == Int.max_value() }
+  }
 
 pub data EditionChange { from: Name, to: Name }
 
@@ -83,9 +87,12 @@ pub fn Planner.question(self) -> List<Name>? {
 pub fn Planner.learn(edit self, answer: Answer) {
   claim @budget == old @budget and @for_sale == old @for_sale
   claim if fails { identical(self, old self) }
-  claim if succeeds { @plan.edition == answer.edition }
+  claim if succeeds or old @plan.edition is none { @plan.edition == answer.edition }
   claim (fails Rejection(:other_edition(_)))
     == (old @plan.edition is some(edition) and edition != answer.edition)
+  claim if fails Rejection(:other_edition(change)) {
+    @plan.edition == change.from and answer.edition == change.to
+  }
 
   // A true answer from the plan's edition is never rejected, and keeps the plan right.
   claim every people: Population {
@@ -115,7 +122,7 @@ pub fn Planner.learn(edit self, answer: Answer) {
 }
 
 fn Planner.set_leaders_gain(edit self, gain: People) {
-  require @queue.size > 0
+  require @queue.size > 0 and @plan.edition is not none
   claim identical(self, Planner { ..old self, queue: @queue })
   claim every people: Population {
     if (old self).agrees_with(people)
@@ -144,6 +151,7 @@ fn Planner.set_leaders_gain(edit self, gain: People) {
 }
 
 fn Planner.add_leader_if_settled(edit self) {
+  require @plan.edition is not none
   claim @budget == old @budget and @for_sale == old @for_sale and @plan.edition == old @plan.edition
   claim every people: Population {
     if (old self).agrees_with(people) { @agrees_with(people) }

@@ -1,0 +1,26 @@
+// What the audience server's answers so far say of the survey's edition, for the claims.
+import ./audience { Audience }
+import ./outlets { Name }
+
+// The edition of the answer to each question so far, or none for a question that got no answer.
+pub spec fn editions_seen() -> [Name?] { Audience.ask.calls.map(call => call.result?.edition) }
+
+spec fn changes_at(editions: [Name?], at: Int) -> Bool {
+  0 < at < editions.size and editions[at] is not none and editions[at] != editions[at - 1]
+}
+
+pub spec fn changed_twice(editions: [Name?]) -> Bool {
+  any second in 0..editions.size {
+    changes_at(editions, second) and any first in 0..second { changes_at(editions, first) }
+  }
+}
+
+pub spec fn all_from(edition: Name?, editions: [Name?]) -> Bool {
+  every seen in editions { seen is not none and seen == edition }
+}
+
+pub spec fn all_but_last_from(edition: Name?, latest: Name?, editions: [Name?]) -> Bool {
+  editions.size > 0
+    and editions[editions.size - 1] == latest
+    and all_from(edition, editions[..editions.size - 1])
+}
