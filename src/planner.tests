@@ -1,3 +1,4 @@
+import random
 import ./markets { Budget, Sketch, Title, newsstand, title }
 import ./outlets { Usd }
 
@@ -24,6 +25,59 @@ test "the picks are those of asking about everything" (sketches: List<Sketch>, c
   expect session.plan.cost.units <= cents
   expect session.plan.reach == markets.people_reached(market, session.picks().map(pick => pick.0))
   expect Set.of(session.questions).size == session.questions.size
+}
+
+// Returns the market in which `name` does as well as the questions so far allow. Whoever it added
+// when it was last asked about sees nothing else, and if it never was, it has a great many readers.
+fn best_case_for(name: Str, market: [Title], asked: [List<Text>]) -> List<Title> {
+  latest = asked.last_where(names => names.last() == name)
+  market.map(title => {
+    if title.name != name { return title }
+    names = latest else return Title { ..title, readers: List.filled_by(100, i => 1000 + i) }
+    planned = market.filter(other => other.name != name and names.has(other.name))
+    readers = title.readers.map(reader => {
+      if planned.any(other => other.readers.has(reader)) { reader } else { 1000 + reader }
+    })
+
+    Title { ..title, readers }
+  })
+}
+
+// Expects that no question was wasted. For each one, there's a market that would have given the
+// same answers so far, and whose plan goes on with the outlet that's asked about.
+fn expect_each_could_be_next(market: [Title], cents: Int) {
+  asked = plan_for(market, Usd.units(cents)).questions.map(names => names.split('+').map(Text))
+  for at, question in asked {
+    rival_market = best_case_for(question[question.size - 1], market, asked[..at])
+    for names in asked[..at] {
+      expect markets.people_reached(rival_market, names) == markets.people_reached(market, names)
+    }
+
+    picks = markets.plan_by_asking_everything(rival_market, cents).map(pick => pick.0)
+    expect picks.first_items(question.size) == question
+  }
+}
+
+type Sketches = List<Sketch> where it.size <= 10
+
+test "each question is about an outlet that could still be next" (
+  sketches: Sketches,
+  cents: Budget,
+) {
+  expect_each_could_be_next(markets.market_of(sketches), cents)
+}
+
+test "so it is in a crowded market, at every budget" {
+  var rng = random.new(each(1..=5))
+  sketches = List.filled_by(12, _ => Sketch {
+    letter: u8(rng.below(26)),
+    cents: 1 + rng.below(4),
+    reader_bits: u8(rng.below(256) & rng.below(256)),
+  })
+
+  for cents in 0..=16 {
+    expect_each_could_be_next(markets.market_of(sketches), cents)
+  }
 }
 
 test "an outlet that can't be next isn't asked about" {
