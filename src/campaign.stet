@@ -1,8 +1,9 @@
 // Puts the planner's questions to the audience server, until the plan is complete or can't go on.
+import ./answers { has_no_guess, was_measured }
 import ./audience { Audience, NoAnswer, questions_sent }
 import ./editions { all_from, changed_twice, editions_seen, all_but_last_from }
 import ./greedy { Person, Population, is_complete, is_greedy, names_in, reach_of }
-import ./outlets { Dollars, Name, Outlet, price_of }
+import ./outlets { Dollars, Name, Outlet, gain_sum, has_no_name_twice, price_of, times_bought }
 import ./planner { EditionChange, Plan, Planner, Rejection }
 
 pub type Ending = complete | unanswered(outlet: Name, NoAnswer) | rejected(Rejection)
@@ -22,6 +23,15 @@ spec fn answers_conflict(edition: Name?) -> Bool {
   every people: Population { not edition_describes(edition, people) }
 }
 
+// What holds of a plan even if the answers were wrong.
+spec fn is_sound(plan: Plan, for_sale: [Outlet], budget: Dollars) -> Bool {
+  plan.cost == price_of(plan.additions)
+    and plan.cost <= budget
+    and plan.reach == gain_sum(plan.additions)
+    and has_no_guess(plan.edition, for_sale, plan.additions)
+    and every name: Name { times_bought(plan.additions, name) <= 1 }
+}
+
 spec fn Outcome.is_right_for(self, people: [Person], for_sale: [Outlet], budget: Dollars) -> Bool {
   is_greedy(people, for_sale, budget, @plan.additions)
     and @plan.reach == reach_of(people, names_in(@plan.additions))
@@ -31,8 +41,11 @@ spec fn Outcome.is_right_for(self, people: [Person], for_sale: [Outlet], budget:
 // If the survey's edition changes, this starts again from nothing with the questions that are left.
 // It does that only once, so that a server that keeps switching can't use up the allowance.
 pub fn build(outlets: [Outlet], budget: Dollars, edit audience: Audience) -> Outcome {
-  // The plan never costs more than the budget.
-  claim result.plan.cost == price_of(result.plan.additions) and result.plan.cost <= budget
+  proved require has_no_name_twice(outlets)
+
+  // The plan fits the budget at the quoted prices, has no outlet twice, and has no number that
+  // didn't come from its own edition's answers.
+  claim is_sound(result.plan, outlets, budget)
 
   // Every question that may have been charged for is counted.
   claim audience.spent == old audience.spent + questions_sent()
@@ -83,7 +96,8 @@ pub fn build(outlets: [Outlet], budget: Dollars, edit audience: Audience) -> Out
 }
 
 fn attempt(outlets: [Outlet], budget: Dollars, edition: Name?, edit audience: Audience) -> Outcome {
-  claim result.plan.cost == price_of(result.plan.additions) and result.plan.cost <= budget
+  proved require has_no_name_twice(outlets)
+  claim is_sound(result.plan, outlets, budget)
   claim audience.spent == old audience.spent + questions_sent()
   claim audience.allowance == old audience.allowance
   claim every people: Population {
@@ -118,6 +132,10 @@ fn attempt(outlets: [Outlet], budget: Dollars, edition: Name?, edit audience: Au
 
     invariant all_from(planner.plan.edition, editions_seen())
     invariant planner.plan.edition == edition or (edition is none and editions_seen().size > 0)
+    invariant every measurement in planner.measurements {
+      was_measured(planner.plan.edition, measurement.plan, measurement.outlet, measurement.gain)
+    }
+
     invariant every people: Population {
       if edition_describes(planner.plan.edition, people) { planner.agrees_with(people) }
     }

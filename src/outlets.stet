@@ -15,6 +15,15 @@ pub type Gain = Int where it >= 1
 pub data Addition { outlet: Outlet, gain: Gain }
 
 pub spec fn price_of(plan: [Addition]) -> Usd { plan.sum(addition => addition.outlet.price) }
+pub spec fn gain_sum(plan: [Addition]) -> Int { plan.sum(addition => addition.gain) }
+
+pub spec fn has_no_name_twice(outlets: [Outlet]) -> Bool {
+  every name: Name { outlets.count(outlet => outlet.name == name) <= 1 }
+}
+
+pub spec fn times_bought(plan: [Addition], name: Name) -> Int {
+  plan.count(addition => addition.outlet.name == name)
+}
 
 // Whether `a` adds more people per dollar than `b`, or as many and comes first by name. This
 // multiplies across, so that nothing is rounded and a free outlet needs no special case.

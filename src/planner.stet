@@ -7,7 +7,10 @@ part proofs/planner
 
 import json { Json }
 import ./greedy { Person, Population, gain_of, names_in, reach_of }
-import ./outlets { Addition, Dollars, Name, Outlet, Usd, is_better, price_of }
+import ./outlets {
+  Addition, Dollars, Name, Outlet, Usd, gain_sum, has_no_name_twice, is_better, price_of,
+  times_bought,
+}
 
 pub type People = Int where it >= 0
 
@@ -26,15 +29,25 @@ pub data Plan {
 // The most that an outlet can add, and how many outlets the plan had when that was measured.
 type Candidate { ceiling: Addition, measured_at: Size? }
 
+// An answer that was used, which showed that `outlet` adds `gain` people to `plan`.
+pub data Measurement { plan: List<Addition>, outlet: Outlet, gain: People }
+
 // `queue` has the outlets that are affordable and may still add someone.
 pub type Planner {
   pub readonly budget: Dollars,
   pub readonly for_sale: ProofOnly<List<Outlet>>,
   pub readonly plan: Plan,
+  pub readonly measurements: ProofOnly<List<Measurement>> = proof_only([]),
   queue: Heap<Candidate>,
 }
   claim @plan.cost == price_of(@plan.additions) and @plan.cost <= @budget
   claim every candidate in @queue.items() { candidate.ceiling.outlet.price <= @budget - @plan.cost }
+  claim @plan.reach == gain_sum(@plan.additions)
+  claim every name: Name {
+    times_bought(@plan.additions, name) + times_queued(@queue.items(), name) <= 1
+  }
+  claim picks_were_measured(@measurements, @for_sale, @plan.additions)
+  claim ceilings_were_measured(@measurements, @for_sale, @plan.additions, @queue.items())
   claim is_heap(@queue.items(), leads)
   claim if @plan.edition is none {
     @plan.reach == 0
@@ -57,6 +70,8 @@ fn unmeasured(outlet: Outlet) -> Candidate {
 
 // With no `edition`, the first answer decides which one the plan is by.
 pub fn Planner.new(outlets: [Outlet], budget: Dollars, edition: Name? = none) -> Planner {
+  proved require has_no_name_twice(outlets)
+  claim result.measurements.is_empty()
   claim result.budget == budget and result.for_sale == outlets and result.plan.edition == edition
   claim every people: Population { result.agrees_with(people) }
 
@@ -87,6 +102,17 @@ pub fn Planner.question(self) -> List<Name>? {
 pub fn Planner.learn(edit self, answer: Answer) {
   claim @budget == old @budget and @for_sale == old @for_sale
   claim if fails { identical(self, old self) }
+  claim if succeeds {
+    @measurements
+      == old @measurements + [
+        Measurement {
+          plan: old @plan.additions,
+          outlet: (old self).leader(),
+          gain: answer.people - old @plan.reach,
+        },
+      ]
+  }
+
   claim if succeeds or old @plan.edition is none { @plan.edition == answer.edition }
   claim (fails Rejection(:other_edition(_)))
     == (old @plan.edition is some(edition) and edition != answer.edition)
@@ -123,7 +149,10 @@ pub fn Planner.learn(edit self, answer: Answer) {
 
 fn Planner.set_leaders_gain(edit self, gain: People) {
   require @queue.size > 0 and @plan.edition is not none
-  claim identical(self, Planner { ..old self, queue: @queue })
+  claim identical(self, Planner { ..old self, queue: @queue, measurements: @measurements })
+  claim @measurements
+    == old @measurements
+      + [Measurement { plan: @plan.additions, outlet: (old self).leader(), gain }]
   claim every people: Population {
     if (old self).agrees_with(people)
         and gain == gain_of(people, @plan.additions, (old @queue).items()[0].ceiling.outlet) {
@@ -136,6 +165,9 @@ fn Planner.set_leaders_gain(edit self, gain: People) {
   leader = @queue.pop(leads) else panic("the queue isn't empty")
   spec rest = @queue.items()
   prove every candidate in queued { identical(candidate, leader) or rest.has(candidate) }
+  @measurements = proof_only(
+    @measurements + [Measurement { plan: @plan.additions, outlet: leader.ceiling.outlet, gain }]
+  )
   if gain == 0 { return }
 
   measured = Candidate {
@@ -153,6 +185,7 @@ fn Planner.set_leaders_gain(edit self, gain: People) {
 fn Planner.add_leader_if_settled(edit self) {
   require @plan.edition is not none
   claim @budget == old @budget and @for_sale == old @for_sale and @plan.edition == old @plan.edition
+  claim @measurements == old @measurements
   claim every people: Population {
     if (old self).agrees_with(people) { @agrees_with(people) }
   }
@@ -181,6 +214,49 @@ fn Planner.add_leader_if_settled(edit self) {
 }
 
 // ## Terms for the claims
+
+// The outlet that the next question is about.
+pub spec fn Planner.leader(self) -> Outlet {
+  require @queue.size > 0
+
+  @queue.items()[0].ceiling.outlet
+}
+
+spec fn times_queued(queue: [Candidate], name: Name) -> Int {
+  queue.count(candidate => candidate.ceiling.outlet.name == name)
+}
+
+spec fn shows(measurements: [Measurement], plan: [Addition], addition: Addition) -> Bool {
+  any measurement in measurements {
+    measurement.plan == plan
+      and measurement.outlet == addition.outlet
+      and measurement.gain == addition.gain
+  }
+}
+
+spec fn picks_were_measured(
+  measurements: [Measurement],
+  for_sale: [Outlet],
+  plan: [Addition],
+) -> Bool {
+  every at, pick in plan {
+    for_sale.has(pick.outlet) and shows(measurements, plan[..at], pick)
+  }
+}
+
+spec fn ceilings_were_measured(
+  measurements: [Measurement],
+  for_sale: [Outlet],
+  plan: [Addition],
+  queue: [Candidate],
+) -> Bool {
+  every candidate in queue {
+    for_sale.has(candidate.ceiling.outlet)
+      and if candidate.measured_at is some(size) {
+        size < plan.size or (size == plan.size and shows(measurements, plan, candidate.ceiling))
+      }
+  }
+}
 
 // Whether the plan so far is the right one for these people, and the queue is true of them.
 pub spec fn Planner.agrees_with(self, people: [Person]) -> Bool {

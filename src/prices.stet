@@ -3,7 +3,7 @@ import error
 import json { Json }
 import settings
 import web
-import ./outlets { Name, Outlet }
+import ./outlets { Name, Outlet, has_no_name_twice }
 
 pub type Prices { api: web.Client }
 
@@ -18,9 +18,16 @@ PriceList is Json
 // Returns every outlet that's for sale. The audience server knows an outlet only by its name, so a
 // list that has a name twice is refused.
 pub fn Prices.quote(self) -> List<Outlet> {
+  claim if succeeds { has_no_name_twice(result) }
+
   list = @api.get_json<PriceList>("/prices")
   var names = Set<Name>()
-  for outlet in list.outlets {
+  for at, outlet in list.outlets {
+    invariant every name: Name {
+      list.outlets[..at].count(earlier => earlier.name == name)
+        == if names.has(name) { 1 } else { 0 }
+    }
+
     if names.has(outlet.name) { fail error.other("the list has {outlet.name} twice") }
     names.add(outlet.name)
   }
