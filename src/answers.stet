@@ -1,8 +1,8 @@
 // What the audience server's answers so far have shown, for the claims. None of it supposes that
 // they're true, or knows of the planner's queue.
 import ./audience { Audience }
-import ./greedy { names_in }
-import ./outlets { Addition, Name, Outlet, gain_sum }
+import ./greedy { beats, names_in }
+import ./outlets { Addition, Gain, Name, Outlet, Usd, gain_sum, price_of, times_bought }
 
 // Whether an answer from this edition showed that the outlet adds `gain` people to the plan.
 pub spec fn was_measured(edition: Name?, plan: [Addition], outlet: Outlet, gain: Int) -> Bool {
@@ -18,4 +18,38 @@ pub spec fn has_no_guess(edition: Name?, for_sale: [Outlet], plan: [Addition]) -
   every at, pick in plan {
     for_sale.has(pick.outlet) and was_measured(edition, plan[..at], pick.outlet, pick.gain)
   }
+}
+
+// The most that an outlet can add is what it added to a shorter plan, or the most that an answer
+// can say.
+spec fn adds_at_most(edition: Name?, plan: [Addition], outlet: Outlet, most: Int) -> Bool {
+  most == Int.max_value()
+    or any size in 0..plan.size { was_measured(edition, plan[..size], outlet, most) }
+}
+
+// Whether an outlet that has been measured on this plan would beat this one even at its best.
+spec fn is_outdone(edition: Name?, for_sale: [Outlet], plan: [Addition], outlet: Outlet) -> Bool {
+  any rival in for_sale {
+    any gain: Gain {
+      was_measured(edition, plan, rival, gain) and any most: Gain {
+        adds_at_most(edition, plan, outlet, most)
+          and beats(gain, rival, Addition { outlet, gain: most })
+      }
+    }
+  }
+}
+
+// Whether the budget and the answers so far leave it open if this outlet comes after the plan.
+pub spec fn is_worth_asking(
+  edition: Name?,
+  for_sale: [Outlet],
+  budget: Usd,
+  plan: [Addition],
+  outlet: Outlet,
+) -> Bool {
+  price_of(plan) + outlet.price <= budget
+    and times_bought(plan, outlet.name) == 0
+    and not adds_at_most(edition, plan, outlet, 0)
+    and not is_outdone(edition, for_sale, plan, outlet)
+    and every Audience.ask(_, names) returned _ { names != names_in(plan) + [outlet.name] }
 }

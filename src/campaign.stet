@@ -1,5 +1,5 @@
 // Puts the planner's questions to the audience server, until the plan is complete or can't go on.
-import ./answers { has_no_guess, was_measured }
+import ./answers { has_no_guess, is_worth_asking, was_measured }
 import ./audience { Audience, NoAnswer, questions_sent }
 import ./editions { all_from, changed_twice, editions_seen, all_but_last_from }
 import ./greedy { Person, Population, is_complete, is_greedy, names_in, reach_of }
@@ -32,6 +32,18 @@ spec fn is_sound(plan: Plan, for_sale: [Outlet], budget: Dollars) -> Bool {
     and every name: Name { times_bought(plan.additions, name) <= 1 }
 }
 
+// Whether these are the names of a plan so far, and then of an outlet that could still come next.
+spec fn is_needed(names: [Name], for_sale: [Outlet], budget: Dollars) -> Bool {
+  any plan: Plan {
+    all_from(plan.edition, editions_seen())
+      and is_sound(plan, for_sale, budget)
+      and any outlet in for_sale {
+        names == names_in(plan.additions) + [outlet.name]
+          and is_worth_asking(plan.edition, for_sale, budget, plan.additions, outlet)
+      }
+  }
+}
+
 spec fn Outcome.is_right_for(self, people: [Person], for_sale: [Outlet], budget: Dollars) -> Bool {
   is_greedy(people, for_sale, budget, @plan.additions)
     and @plan.reach == reach_of(people, names_in(@plan.additions))
@@ -62,6 +74,11 @@ pub fn build(outlets: [Outlet], budget: Dollars, edit audience: Audience) -> Out
   claim if result.ending is :rejected(:reach_fell(..) | :gain_grew(..)) {
     last Audience.ask returned answer and answers_conflict(answer.edition)
   }
+
+  // No question is wasted, as `attempt` claims. Only a new edition makes it start afresh.
+  claim never uses Audience.ask except [attempt]
+  claim before attempt(for_sale, limit, _, _) { for_sale == outlets and limit == budget }
+  claim attempt.calls.size == if result.restart is none { 1 } else { 2 }
 
   // A second change of edition stops the run at once, and a first one doesn't.
   claim before Audience.ask(_, _) { not changed_twice(editions_seen()) }
@@ -110,6 +127,9 @@ fn attempt(outlets: [Outlet], budget: Dollars, edition: Name?, edit audience: Au
     last Audience.ask returned answer and answers_conflict(answer.edition)
   }
 
+  // Nothing is asked about an outlet that the budget or this attempt's answers have ruled out.
+  claim before Audience.ask(_, names) { is_needed(names, outlets, budget) }
+
   // It ends at the first answer that's from another edition than the plan's.
   claim result.restart is none and (edition is none or result.plan.edition == edition)
   claim before Audience.ask(_, _) {
@@ -136,10 +156,41 @@ fn attempt(outlets: [Outlet], budget: Dollars, edition: Name?, edit audience: Au
       was_measured(planner.plan.edition, measurement.plan, measurement.outlet, measurement.gain)
     }
 
+    invariant not planner.has_settled_leader()
+    invariant every Audience.ask(_, asked) returned answer {
+      any measurement in planner.measurements {
+        asked == names_in(measurement.plan) + [measurement.outlet.name]
+          and answer.people == gain_sum(measurement.plan) + measurement.gain
+      }
+    }
+
     invariant every people: Population {
       if edition_describes(planner.plan.edition, people) { planner.agrees_with(people) }
     }
 
+    spec so_far = planner.plan.additions
+    prove every size in 0..=so_far.size {
+      every outlet in outlets {
+        every gain: Int {
+          if was_measured(planner.plan.edition, so_far[..size], outlet, gain) {
+            any measurement in planner.measurements {
+              measurement.plan.size == size
+                and measurement.outlet == outlet
+                and measurement.gain == gain
+            }
+          }
+        }
+      }
+    }
+
+    prove is_sound(planner.plan, outlets, budget)
+    prove is_worth_asking(
+      planner.plan.edition,
+      outlets,
+      budget,
+      planner.plan.additions,
+      planner.leader(),
+    )
     answer = audience.ask(names) catch e {
       candidate = names[names.size - 1]
       return Outcome { plan: planner.plan, ending: :unanswered(candidate, e) }

@@ -42,12 +42,17 @@ pub type Planner {
 }
   claim @plan.cost == price_of(@plan.additions) and @plan.cost <= @budget
   claim every candidate in @queue.items() { candidate.ceiling.outlet.price <= @budget - @plan.cost }
+  claim has_no_name_twice(@for_sale)
   claim @plan.reach == gain_sum(@plan.additions)
   claim every name: Name {
     times_bought(@plan.additions, name) + times_queued(@queue.items(), name) <= 1
   }
   claim picks_were_measured(@measurements, @for_sale, @plan.additions)
   claim ceilings_were_measured(@measurements, @for_sale, @plan.additions, @queue.items())
+  claim every measurement in @measurements {
+    @for_sale.has(measurement.outlet)
+      and is_remembered(measurement, @plan.additions, @queue.items())
+  }
   claim is_heap(@queue.items(), leads)
   claim if @plan.edition is none {
     @plan.reach == 0
@@ -71,7 +76,7 @@ fn unmeasured(outlet: Outlet) -> Candidate {
 // With no `edition`, the first answer decides which one the plan is by.
 pub fn Planner.new(outlets: [Outlet], budget: Dollars, edition: Name? = none) -> Planner {
   proved require has_no_name_twice(outlets)
-  claim result.measurements.is_empty()
+  claim result.measurements.is_empty() and not result.has_settled_leader()
   claim result.budget == budget and result.for_sale == outlets and result.plan.edition == edition
   claim every people: Population { result.agrees_with(people) }
 
@@ -92,6 +97,10 @@ pub fn Planner.question(self) -> List<Name>? {
     names == names_in(@plan.additions) + [@queue.items()[0].ceiling.outlet.name]
   }
 
+  claim if result is not none and not @has_settled_leader() { @leader_could_win() } by {
+    leads_is_an_order(@queue.items())
+  }
+
   leader = try @queue.peek()
   var names = @plan.additions.map(addition => addition.outlet.name)
   names.push(leader.ceiling.outlet.name)
@@ -100,6 +109,7 @@ pub fn Planner.question(self) -> List<Name>? {
 
 // Takes the answer to `question()`, and adds an outlet to the plan if that settles one.
 pub fn Planner.learn(edit self, answer: Answer) {
+  proved require not @has_settled_leader()
   claim @budget == old @budget and @for_sale == old @for_sale
   claim if fails { identical(self, old self) }
   claim if succeeds {
@@ -113,6 +123,7 @@ pub fn Planner.learn(edit self, answer: Answer) {
       ]
   }
 
+  claim if succeeds { not @has_settled_leader() }
   claim if succeeds or old @plan.edition is none { @plan.edition == answer.edition }
   claim (fails Rejection(:other_edition(_)))
     == (old @plan.edition is some(edition) and edition != answer.edition)
@@ -149,6 +160,7 @@ pub fn Planner.learn(edit self, answer: Answer) {
 
 fn Planner.set_leaders_gain(edit self, gain: People) {
   require @queue.size > 0 and @plan.edition is not none
+  proved require gain <= @queue.items()[0].ceiling.gain and not @has_settled_leader()
   claim identical(self, Planner { ..old self, queue: @queue, measurements: @measurements })
   claim @measurements
     == old @measurements
@@ -165,6 +177,12 @@ fn Planner.set_leaders_gain(edit self, gain: People) {
   leader = @queue.pop(leads) else panic("the queue isn't empty")
   spec rest = @queue.items()
   prove every candidate in queued { identical(candidate, leader) or rest.has(candidate) }
+  prove times_queued(rest, leader.ceiling.outlet.name) == 0
+  prove every candidate in rest {
+    queued.has(candidate) and candidate.ceiling.outlet.name != leader.ceiling.outlet.name
+  }
+
+  prove every measurement in @measurements { is_remembered(measurement, @plan.additions, rest) }
   @measurements = proof_only(
     @measurements + [Measurement { plan: @plan.additions, outlet: leader.ceiling.outlet, gain }]
   )
@@ -185,7 +203,7 @@ fn Planner.set_leaders_gain(edit self, gain: People) {
 fn Planner.add_leader_if_settled(edit self) {
   require @plan.edition is not none
   claim @budget == old @budget and @for_sale == old @for_sale and @plan.edition == old @plan.edition
-  claim @measurements == old @measurements
+  claim @measurements == old @measurements and not @has_settled_leader()
   claim every people: Population {
     if (old self).agrees_with(people) { @agrees_with(people) }
   }
@@ -220,6 +238,45 @@ pub spec fn Planner.leader(self) -> Outlet {
   require @queue.size > 0
 
   @queue.items()[0].ceiling.outlet
+}
+
+pub spec fn Planner.has_settled_leader(self) -> Bool {
+  @queue.size > 0 and @queue.items()[0].measured_at == @plan.additions.size
+}
+
+// Whether the leader is yet to be measured on this plan, and nothing that has been beats its
+// ceiling.
+pub spec fn Planner.leader_could_win(self) -> Bool {
+  require @queue.size > 0
+
+  ceiling = @queue.items()[0].ceiling
+  times_bought(@plan.additions, ceiling.outlet.name) == 0 and every measurement in @measurements {
+    is_current = measurement.plan.size == @plan.additions.size
+    (if measurement.outlet.name == ceiling.outlet.name {
+      not is_current and ceiling.gain <= measurement.gain
+    })
+      and (if is_current and measurement.gain > 0 {
+        not greedy.beats(measurement.gain, measurement.outlet, ceiling)
+      })
+  }
+}
+
+// Whether the queue still reflects this measurement, so that it can't have to be made again.
+spec fn is_remembered(measurement: Measurement, plan: [Addition], queue: [Candidate]) -> Bool {
+  is_current = measurement.plan.size == plan.size
+  plan.starts_with(measurement.plan)
+    and (every candidate in queue {
+      if candidate.ceiling.outlet.name == measurement.outlet.name {
+        candidate.ceiling.gain <= measurement.gain
+          and if is_current { candidate.measured_at == plan.size }
+      }
+    })
+    and if is_current and measurement.gain > 0 {
+      any candidate in queue {
+        candidate.ceiling.outlet == measurement.outlet
+          and candidate.ceiling.gain == measurement.gain
+      }
+    }
 }
 
 spec fn times_queued(queue: [Candidate], name: Name) -> Int {
