@@ -34,6 +34,7 @@ Question is Json
 // Asks how many people these outlets reach, and tries again after a failure that may pass.
 pub fn Audience.ask(edit self, outlets: [Name]) -> Answer {
   claim @spent == old @spent + questions_sent() and @allowance == old @allowance
+  claim if fails NoAnswer(:allowance_spent) { @spent == @allowance }
 
   var retries = backoff.Backoff.new(max_attempts: 4, first_delay: 500ms)
   loop {

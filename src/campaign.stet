@@ -80,6 +80,17 @@ pub fn build(outlets: [Outlet], budget: Dollars, edit audience: Audience) -> Out
   claim before attempt(for_sale, limit, _, _) { for_sale == outlets and limit == budget }
   claim attempt.calls.size == if result.restart is none { 1 } else { 2 }
 
+  // It ends as its last attempt did. If that's early, it keeps the most outlets that it can.
+  claim last attempt returned latest and result.ending == latest.ending
+  claim result.ending is :complete or every attempt(_, _, _, _) returned tried {
+    tried.plan.additions.size <= result.plan.additions.size
+  }
+
+  // It never says that the questions ran out while there's one left.
+  claim if result.ending is :unanswered(_, :allowance_spent) {
+    audience.spent == audience.allowance
+  }
+
   // A second change of edition stops the run at once, and a first one doesn't.
   claim before Audience.ask(_, _) { not changed_twice(editions_seen()) }
   claim (result.ending is :rejected(:other_edition(_))) == changed_twice(editions_seen())
@@ -129,6 +140,22 @@ fn attempt(outlets: [Outlet], budget: Dollars, edition: Name?, edit audience: Au
 
   // Nothing is asked about an outlet that the budget or this attempt's answers have ruled out.
   claim before Audience.ask(_, names) { is_needed(names, outlets, budget) }
+
+  // It only stops early at a question that was needed, and has every outlet that was settled by
+  // then.
+  claim match result.ending {
+    :complete => Audience.ask never failed
+    :unanswered(outlet, reason) => any Audience.ask(_, names) failed failure {
+      names == names_in(result.plan.additions) + [outlet] and failure == reason
+    }
+    :rejected(_) => last Audience.ask(_, names) returned _
+      and names.size > 0
+      and names[..names.size - 1] == names_in(result.plan.additions)
+  }
+
+  claim if result.ending is :unanswered(_, :allowance_spent) {
+    audience.spent == audience.allowance
+  }
 
   // It ends at the first answer that's from another edition than the plan's.
   claim result.restart is none and (edition is none or result.plan.edition == edition)
