@@ -31,10 +31,38 @@ pub fn from_env(allowance: Count) -> Audience {
 data Question { outlets: [Name] }
 Question is Json
 
+spec fn asks_about(request: web.Request, outlets: [Name]) -> Bool {
+  request.body is :json(body) and json.spells(body, Question { outlets })
+}
+
+// A body may start with a byte-order mark.
+spec fn says(response: web.Response, answer: Answer) -> Bool {
+  json.means(response.body.strip_prefix("\u{feff}") else response.body, answer)
+}
+
 // Asks how many people these outlets reach, and tries again after a failure that may pass.
 pub fn Audience.ask(edit self, outlets: [Name]) -> Answer {
   claim @spent == old @spent + questions_sent() and @allowance == old @allowance
   claim if fails NoAnswer(:allowance_spent) { @spent == @allowance }
+  claim @answered == old @answered + if succeeds { 1 } else { 0 }
+
+  // Each request has exactly these names, and none follows one that was answered.
+  claim before web.Client.send(_, path, request) {
+    path == "/reach" and request.method == "POST" and asks_about(request, outlets)
+  }
+
+  claim before web.Client.send(_, _, _) {
+    every web.Client.send(_, _, _) returned reply {
+      not (reply is :response(response) and response.ok())
+    }
+  }
+
+  claim web.Client.send.calls.size <= 4
+
+  // The answer is what the last reply says.
+  claim if succeeds {
+    last web.Client.send returned :response(response) and response.ok() and says(response, result)
+  }
 
   var retries = backoff.Backoff.new(max_attempts: 4, first_delay: 500ms)
   loop {

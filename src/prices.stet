@@ -19,6 +19,13 @@ PriceList is Json
 // list that has a name twice is refused.
 pub fn Prices.quote(self) -> List<Outlet> {
   claim if succeeds { has_no_name_twice(result) }
+  claim if succeeds {
+    last web.Client.get_json<PriceList> returned list and result == list.outlets
+  }
+
+  // It only reads, so it can't put a question behind the count's back.
+  claim before web.Client.get_json<PriceList>(_, path) { path == "/prices" }
+  claim never uses network except [web.Client.get_json]
 
   list = @api.get_json<PriceList>("/prices")
   var names = Set<Name>()
