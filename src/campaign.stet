@@ -13,7 +13,7 @@ pub data Outcome { plan: Plan, ending: Ending, restart: EditionChange? = none }
 
 // Whether every answer so far from this edition is true of these people. Answers from any other
 // edition may say anything.
-spec fn edition_describes(edition: Name?, people: [Person]) -> Bool {
+pub spec fn edition_describes(edition: Name?, people: [Person]) -> Bool {
   every Audience.ask(_, names) returned answer {
     if edition == answer.edition { answer.people == reach_of(people, names) }
   }
@@ -24,7 +24,7 @@ spec fn answers_conflict(edition: Name?) -> Bool {
 }
 
 // What holds of a plan even if the answers were wrong.
-spec fn is_sound(plan: Plan, for_sale: [Outlet], budget: Dollars) -> Bool {
+pub spec fn is_sound(plan: Plan, for_sale: [Outlet], budget: Dollars) -> Bool {
   plan.cost == price_of(plan.additions)
     and plan.cost <= budget
     and plan.reach == gain_sum(plan.additions)
@@ -44,7 +44,12 @@ spec fn is_needed(names: [Name], for_sale: [Outlet], budget: Dollars) -> Bool {
   }
 }
 
-spec fn Outcome.is_right_for(self, people: [Person], for_sale: [Outlet], budget: Dollars) -> Bool {
+pub spec fn Outcome.is_right_for(
+  self,
+  people: [Person],
+  for_sale: [Outlet],
+  budget: Dollars,
+) -> Bool {
   is_greedy(people, for_sale, budget, @plan.additions)
     and @plan.reach == reach_of(people, names_in(@plan.additions))
     and if @ending is :complete { is_complete(people, for_sale, budget, @plan.additions) }

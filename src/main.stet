@@ -9,6 +9,7 @@ import system
 import web
 import ./audience
 import ./campaign
+import ./greedy { Population }
 import ./outlets
 import ./prices
 import ./report
@@ -44,6 +45,43 @@ fn run(options: Options) -> u8 {
   // The allowance is never exceeded, and there's no other way to put a question.
   claim audience.questions_sent() <= options.questions
   claim never uses network except [prices.Prices.quote, web.Client.send]
+  claim never uses web.Client.send except [audience.Audience.ask]
+  claim never uses audience.Audience.ask except [campaign.build]
+
+  // There's one plan, which is built for this budget and allowance from the prices that were
+  // quoted.
+  claim prices.Prices.quote.calls.size <= 1 and campaign.build.calls.size <= 1
+  claim before campaign.build(for_sale, budget, meter) {
+    prices.Prices.quote returned for_sale
+      and budget == options.budget
+      and meter.allowance == options.questions
+      and meter.spent == 0
+  }
+
+  // The report is of that plan, and of the questions that were really sent.
+  claim before report.text(outcome, budget, meter) {
+    campaign.build returned outcome
+      and budget == options.budget
+      and meter.allowance == options.questions
+      and meter.spent == audience.questions_sent()
+      and any prices.Prices.quote(_) returned for_sale {
+        campaign.is_sound(outcome.plan, for_sale, options.budget) and every people: Population {
+          if campaign.edition_describes(outcome.plan.edition, people) {
+            outcome.is_right_for(people, for_sale, options.budget)
+          }
+        }
+      }
+  }
+
+  // Once there are prices, the report is printed however the run ends, and nothing else is.
+  claim after prices.Prices.quote(_) returned _ { io.write_stdout called }
+  claim before io.write_stdout(output) { last report.text returned text and output == text.bytes }
+  claim never uses Stdout except [io.write_stdout]
+
+  // It exits with 0 just when a complete plan was printed.
+  claim (result == 0)
+    == (io.write_stdout returned _
+      and any campaign.build(_, _, _) returned outcome { outcome.ending is :complete })
 
   price_server = prices.from_env() catch e { return complain(:bad_setting, "{e}") }
   var meter = audience.from_env(options.questions) catch e { return complain(:bad_setting, "{e}") }
@@ -61,6 +99,11 @@ fn run(options: Options) -> u8 {
 }
 
 fn main() -> u8 {
+  // There's one run, with the options that were given.
+  claim before run(options) { cli.read<Options> returned options and not run called }
+  claim every run(_) returned exit_code { result == exit_code }
+  claim never uses network except [run]
+
   options = cli.read<Options>("who-else") catch e { return cli.report(e) }
 
   // The answers so far have been paid for, so Ctrl-C still prints what they settled.
