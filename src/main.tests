@@ -4,7 +4,7 @@ import server/scenarios {
   Behavior, CommandResult, FakeResponse, PeerRequest, Peers, peer_address, run_command, set_peer,
   set_peer_behavior, start_command, wait,
 }
-import ./markets { Title, newsstand, title }
+import ./markets { Budget, Sketch, Title, newsstand, title }
 
 // ## The fake servers
 
@@ -15,6 +15,7 @@ shared type Servers {
   market: List<Title> = newsstand(),
   editions: List<Edition> = [:spring],   // for each question in turn, and the last for all the rest
   wrong_answers: Map<Int, Int> = Map(),  // by the question's number
+  household: Int = 1,                    // how many people each reader stands for
   charged: Int = 0,
 }
 
@@ -43,7 +44,8 @@ Servers is Peers {
     edition = @editions[min(@charged, @editions.size - 1)]
     @charged += 1
     market = if edition is :spring { @market } else { fall_market() }
-    people = @wrong_answers.get(@charged) else markets.people_reached(market, asked.outlets)
+    readers = markets.people_reached(market, asked.outlets)
+    people = @wrong_answers.get(@charged) else (readers * @household)
     FakeResponse { body: json.object().put("edition", edition.name).put("people", people).finish() }
   }
 }
@@ -52,6 +54,8 @@ with scenarios
 with Peers = Servers {}
 
 fn Servers.sell(edit self, take market: List<Title>) { @market = market }
+
+fn Servers.count_each_reader_as(edit self, people: Int) { @household = people }
 
 fn Servers.answer_from(edit self, take editions: List<Edition>) { @editions = editions }
 
@@ -132,8 +136,6 @@ test "a free outlet fits any budget, and its name can't add a line to the report
   })
 }
 
-// ## Editions
-
 // Returns the name and gain in each row of a report's table.
 fn picks_in(report: Str) -> List<(Text, Int)> {
   report.lines().filter_map(line => {
@@ -142,6 +144,81 @@ fn picks_in(report: Str) -> List<(Text, Int)> {
     (Text(name), try gain.replace(",", "").to_int())
   })
 }
+
+fn money(cents: Int) -> Text { "${(cents / 100).with_commas()}.{(cents % 100).zero_pad(2)}" }
+
+// A rate that's halfway between two hundredths may be printed as either.
+fn is_rate(printed: Str, people: Int, cents: Int) -> Bool {
+  if cents == 0 { return printed == "free" }
+  hundredths = printed.replace(",", "").replace(".", "").to_int() else return false
+  "${printed}" == money(hundredths) and 2 * (hundredths * cents - people * 100_00).abs() <= cents
+}
+
+// Checks each number in the table and in the totals, by what the fake servers know.
+fn expect_plan_printed(run: CommandResult, market: [Title], budget_cents: Int) {
+  whole_plan = markets.plan_by_asking_everything(market, budget_cents)
+  size = picks_in(run.stdout).size
+  expect size <= whole_plan.size
+  if run.exit_code == 0 { expect size == whole_plan.size }
+
+  lines = run.stdout.lines()
+  var names = List<Text>(), cost = 0, reach = 0
+  for at, (name, readers) in whole_plan[..size] {
+    cents = market.first_where(title => title.name == name)?.cents else panic("it's for sale")
+    gain = readers * Peers.household
+    names.push(name)
+    cost += cents
+    reach = markets.people_reached(market, names) * Peers.household
+
+    row = lines[at + 1].words().list()
+    expect row == ["{at + 1}", name, money(cents), gain.with_commas(), row[4], reach.with_commas()]
+    expect is_rate(row[4], gain, cents)
+  }
+
+  status = if run.exit_code == 0 { "complete" } else { "INCOMPLETE" }
+  totals_at = if size == 0 { 0 } else { size + 2 }
+  expect lines[totals_at..totals_at + 3] == [
+    "Plan: {status}, {size} {if size == 1 { "outlet" } else { "outlets" }}",
+    "Reach: {reach.with_commas()} {if reach == 1 { "person" } else { "people" }}",
+    "Cost: {money(cost)} of {money(budget_cents)}",
+  ]
+}
+
+type Allowance = Int where 0 <= it <= 30
+type Scale = Int where 1 <= it <= 99_999_999
+
+test "on any market, each printed number is right" (
+  sketches: List<Sketch>,
+  budget: Budget,
+  allowance: Allowance,
+  price_scale: Scale,
+  household: Scale,
+) {
+  // Scaling keeps the ties and the exact fits, and brings in dollars, cents and commas.
+  var market = markets.market_of(sketches)
+  for edit title in market { title.cents *= price_scale }
+  budget_cents = budget * price_scale
+  budget_option = money(budget_cents).replace("$", "").replace(",", "")
+  Peers.sell(market)
+  Peers.count_each_reader_as(household)
+
+  with_servers(() => {
+    ample = run_command("--budget {budget_option} --questions 1000000")
+    needed = Peers.charged
+    expect ample.exit_code == 0
+    expect ample.stdout.ends_with("Questions spent: {needed.with_commas()} of 1,000,000\n")
+    expect_plan_printed(ample, market, budget_cents)
+
+    limited = run_command("--budget {budget_option} --questions {allowance}")
+    spent = Peers.charged - needed
+    expect spent == min(allowance, needed)
+    expect limited.exit_code == if allowance < needed { 1 } else { 0 }
+    expect limited.stdout.ends_with("Questions spent: {spent} of {allowance}\n")
+    expect_plan_printed(limited, market, budget_cents)
+  })
+}
+
+// ## Editions
 
 test "whenever the edition changes, the plan comes from the new one alone" {
   Peers.change_edition_after(each(1..9))
@@ -326,11 +403,7 @@ fn expect_rules_kept(run: CommandResult, allowance: Int) {
   expect spent is some(reported) and Peers.charged <= reported <= allowance
 
   market = if run.stdout.contains("Survey edition: fall") { fall_market() } else { newsstand() }
-  whole_plan = markets.plan_by_asking_everything(market, 350_00)
-  picks = picks_in(run.stdout)
-  expect picks == whole_plan.first_items(picks.size)
-  expect (run.exit_code == 0) == run.stdout.contains("Plan: complete")
-  if run.exit_code == 0 { expect picks == whole_plan }
+  expect_plan_printed(run, market, 350_00)
 }
 
 test "whatever fails, the allowance holds and no pick is wrong" {
@@ -342,7 +415,6 @@ test "whatever fails, the allowance holds and no pick is wrong" {
   })
 }
 
-type Allowance = Int where 0 <= it <= 30
 type ChangeAfter = Int where 0 <= it <= 12
 
 test "with a flaky server, the allowance holds and no pick is wrong" (
