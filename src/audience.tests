@@ -32,6 +32,20 @@ test "every try counts, since it may have been charged for" {
     == Outcome { people: 70, failure: none, spent: 4, requests: 4 }
 }
 
+test "each failure that may pass is tried again, and counts" {
+  failure: web.SendResult = each(
+    web.reply(408),
+    web.reply(429),
+    web.reply(500),
+    web.reply(502),
+    web.reply(503),
+    web.reply(504),
+    :timed_out,
+  )
+  expect ask_with(9, [failure, web.reply(200, good_answer)])
+    == Outcome { people: 70, failure: none, spent: 2, requests: 2 }
+}
+
 test "a try that never left this machine is free" {
   expect ask_with(1, [:not_sent(:timed_out), web.reply(200, good_answer)])
     == Outcome { people: 70, failure: none, spent: 1, requests: 2 }
@@ -48,6 +62,8 @@ test "a refusal or an unreadable answer isn't paid for twice" {
   reply = each(
     web.reply(401),
     web.reply(404),
+    web.reply(501),
+    web.reply(307, headers: [("location", "/reach")]),
     web.reply(200, "<html>"),
     web.reply(200, `{"people":70}`),
     web.reply(200, `{"edition":"","people":70}`),

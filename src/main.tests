@@ -67,13 +67,14 @@ fn Servers.answer_wrongly(edit self, question: Int, people: Int) {
   @wrong_answers[question] = people
 }
 
-fn with_servers(scene: fn()) {
+fn with_servers(without: Str = "", scene: fn()) {
   variables: [Str] = [
     "PRICES_URL={peer_address("prices")}",
     "AUDIENCE_URL={peer_address("audience")}",
     "AUDIENCE_TOKEN=placeholder-token",
   ]
-  scenarios.run(main, autostart: false, settings: variables, scene)
+  settings = variables.filter(variable => variable.cut('=').0 != without)
+  scenarios.run(main, autostart: false, settings: settings, scene)
 }
 
 // ## Plans
@@ -316,9 +317,15 @@ test "a wrong option is refused before anything is asked" {
 }
 
 test "a missing setting is named" {
-  scenarios.run(main, autostart: false, () => {
-    expect run_command("--budget 1 --questions 1")
-      == CommandResult { exit_code: 2, stderr: "who-else: PRICES_URL isn't set\n" }
+  (missing, message) = each(
+    ("PRICES_URL", "PRICES_URL isn't set"),
+    ("AUDIENCE_URL", "AUDIENCE_URL: it isn't set"),
+    ("AUDIENCE_TOKEN", `"AUDIENCE_TOKEN": it isn't set`),
+  )
+  with_servers(without: missing, () => {
+    expect run_command("--budget 350 --questions 1")
+      == CommandResult { exit_code: 2, stderr: "who-else: {message}\n" }
+    expect Peers.charged == 0
   })
 }
 

@@ -8,9 +8,9 @@ from fractions import Fraction
 import servers
 
 
-def plan(market, budget, questions, hang_up_on=(), stdout=subprocess.PIPE):
+def plan(market, budget, questions, stdout=subprocess.PIPE, **faults):
     command = [os.environ["PROGRAM"], "--budget", str(budget), "--questions", str(questions)]
-    return servers.run(command, market, hang_up_on, stdout=stdout, stderr=subprocess.PIPE, timeout=120)
+    return servers.run(command, market, stdout=stdout, stderr=subprocess.PIPE, timeout=120, **faults)
 
 
 def picks_in(report):
@@ -47,6 +47,13 @@ def test_a_dropped_connection_is_counted():
     assert (result.returncode, charged) == (3, 2), (result, charged)
 
 
+def test_a_reply_that_breaks_off_is_counted_and_not_used():
+    result, charged = plan(servers.SAMPLE, 350, 11, cut_short_on=[2, 7])
+    assert (result.returncode, charged) == (0, 11), (result, charged)
+    assert "Questions spent: 11 of 11 (2 got no answer" in result.stdout, result
+    assert picks_in(result.stdout) == plan_by_asking_everything(servers.SAMPLE, 350)[0], result
+
+
 def test_lost_output_still_tells_the_questions_spent():
     with open("/dev/full", "w") as full:
         result, _ = plan(servers.SAMPLE, 350, 20, stdout=full)
@@ -70,5 +77,6 @@ def test_a_large_market():
 
 
 test_a_dropped_connection_is_counted()
+test_a_reply_that_breaks_off_is_counted_and_not_used()
 test_lost_output_still_tells_the_questions_spent()
 test_a_large_market()

@@ -29,10 +29,11 @@ SAMPLE = {
 }
 
 
-def run(command, market, hang_up_on=(), **options):
+def run(command, market, hang_up_on=(), cut_short_on=(), **options):
     """Runs the command against the market, and returns its result and the questions charged for.
 
-    The questions whose numbers are in `hang_up_on` are charged for, but get no reply.
+    The questions whose numbers are in `hang_up_on` are charged for, but get no reply. Those in
+    `cut_short_on` get a 200 whose body breaks off.
     """
     charged = 0
 
@@ -54,14 +55,15 @@ def run(command, market, hang_up_on=(), **options):
             audience = 0
             for name in question["outlets"]:
                 audience |= market[name][1]
-            self.reply({"edition": "2026-fall", "people": headcount(audience)})
+            self.reply({"edition": "2026-fall", "people": headcount(audience)}, charged in cut_short_on)
 
-        def reply(self, value):
+        def reply(self, value, cut_short=False):
             body = json.dumps(value).encode()
             self.send_response(200)
             self.send_header("Content-Length", str(len(body)))
             self.end_headers()
-            self.wfile.write(body)
+            self.wfile.write(body[:-2] if cut_short else body)
+            self.close_connection = cut_short
 
         def log_message(self, *_):
             pass
