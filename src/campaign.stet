@@ -189,6 +189,8 @@ fn attempt(outlets: [Outlet], budget: Dollars, edition: Name?, edit audience: Au
     }
 
     invariant not planner.has_settled_leader()
+
+    // The planner has a measurement for each answer, so what it can't rule out, the answers can't.
     invariant every Audience.ask(_, asked) returned answer {
       any measurement in planner.measurements {
         asked == names_in(measurement.plan) + [measurement.outlet.name]

@@ -97,9 +97,7 @@ pub fn Planner.question(self) -> List<Name>? {
     names == names_in(@plan.additions) + [@queue.items()[0].ceiling.outlet.name]
   }
 
-  claim if result is not none and not @has_settled_leader() { @leader_could_win() } by {
-    leads_is_an_order(@queue.items())
-  }
+  claim if result is not none and not @has_settled_leader() { @leader_could_win() }
 
   leader = try @queue.peek()
   var names = @plan.additions.map(addition => addition.outlet.name)
@@ -176,6 +174,8 @@ fn Planner.set_leaders_gain(edit self, gain: People) {
   proof leads_is_an_order(queued)
   leader = @queue.pop(leads) else panic("the queue isn't empty")
   spec rest = @queue.items()
+
+  // Only the leader has left the queue, and no other candidate has its name.
   prove every candidate in queued { identical(candidate, leader) or rest.has(candidate) }
   prove times_queued(rest, leader.ceiling.outlet.name) == 0
   prove every candidate in rest {

@@ -46,6 +46,4 @@ proof fn ceilings_outlast_a_pick(
   } by {
     greedy.gain_only_shrinks(people, plan, pick, outlet)
   }
-
-  greedy.gain_only_shrinks(people, plan, pick, pick.outlet)
 }
