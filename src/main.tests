@@ -388,6 +388,18 @@ test "answers that can't all be true stop the run" {
   })
 }
 
+test "two outlets can't reach fewer people than one of them did alone" {
+  Peers.sell([title("Blog", 1, 1, 100), title("Daily", 100, 51, 1050)])
+  Peers.answer_wrongly(3, 500)
+  with_servers(() => {
+    run = run_command("--budget 350 --questions 50")
+    expect run.exit_code == 3 and picks_in(run.stdout) == [("Blog", 100)]
+    expect run.stderr.ends_with(
+      "don't rely on this plan: the reach with Daily fell from 1000 to 500 as the plan grew\n"
+    )
+  })
+}
+
 test "Ctrl-C prints what was settled, and counts the question that was under way" {
   with_servers(() => {
     set_peer("audience", :slow(2s))
