@@ -131,3 +131,47 @@ test "an answer that can't be used changes nothing" {
   planner.learn(Answer { edition: "spring", people: 140 })
   expect planner.plan.reach == 140 and planner.question() is none
 }
+
+// ## Answers that can't all be true
+
+// That a set of outlets, with one bit for each, reaches this many people.
+data Headcount { outlets: u8, people: Int }
+
+// Whether some population gives all of these counts. A kind of person is the set of outlets that
+// they see, and this tries every number of each kind from `kind` down.
+fn could_be_true(counts: [Headcount], kind: u8) -> Bool {
+  if counts.any(count => count.people < 0) { return false }
+  if kind == 0 { return counts.all(count => count.people == 0) }
+
+  without_one = counts.map(count => {
+    if (count.outlets & kind) == 0 {
+      count
+    } else {
+      Headcount { ..count, people: count.people - 1 }
+    }
+  })
+
+  could_be_true(counts, kind - 1) or (without_one != counts and could_be_true(without_one, kind))
+}
+
+// Gives the next question every answer up to `most`, and goes on from each one that's taken.
+// There are four outlets at most, and each is named for the position of its bit.
+fn expect_only_the_impossible_refused(planner: Planner, earlier: [Headcount], most: Int) {
+  names = planner.question() else return
+  asked = u8(names.sum(name => 1 << (name.to_int() else panic("a name is a number"))))
+  for people in 0..=most {
+    counts = earlier + [Headcount { outlets: asked, people }]
+    var next = copy planner, is_taken = true
+    next.learn(Answer { edition: "spring", people }) catch _ { is_taken = false }
+
+    expect is_taken == could_be_true(counts, 0b1111)
+    if is_taken { expect_only_the_impossible_refused(next, counts, most) }
+  }
+}
+
+test "an answer is refused just when no population could give it and those before it" {
+  // Uneven prices put small outlets first, and let one be passed over between its questions.
+  prices: List<Int> = each([1, 1, 1], [1, 3, 9], [0, 0, 0], [1, 2, 4, 8])
+  market = List.filled_by(prices.size, at => Outlet { name: "{at}", price: Usd.units(prices[at]) })
+  expect_only_the_impossible_refused(Planner.new(market, 1), [], most: 4)
+}
