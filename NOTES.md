@@ -31,8 +31,8 @@
 - A question is tried up to four times, for 10 s each, after a lost reply or a 408, 429, 500, 502,
   503 or 504. Retry-After is obeyed, up to a day. Any other failure stops the run, even a refusal of
   one outlet, since that outlet might have been the next pick.
-- An answer in which the reach fell or a gain grew stops the run, even by one person. So the audience
-  server mustn't round its counts.
+- An answer stops the run if a gain grew, or if some outlets reach fewer people than a part of them
+  did, even by one person. So the audience server mustn't round its counts.
 - The answer that reveals a new edition is spent, and its count isn't used. Every later answer has to
   come from that edition, so one stray answer from another edition is two changes, and stops the run.
 - If the plan was started again and can't be finished, the one with more outlets is printed, or the

@@ -76,7 +76,8 @@ pub fn build(outlets: [Outlet], budget: Dollars, edit audience: Audience) -> Out
   }
 
   // An edition's answers are never called a contradiction if they could all be true.
-  claim if result.ending is :rejected(:reach_fell(..) | :gain_grew(..)) {
+  claim if result.ending
+      is :rejected(:reach_fell(..) | :reach_with_outlet_fell(..) | :gain_grew(..)) {
     last Audience.ask returned answer and answers_conflict(answer.edition)
   }
 
@@ -139,7 +140,8 @@ fn attempt(outlets: [Outlet], budget: Dollars, edition: Name?, edit audience: Au
     }
   }
 
-  claim if result.ending is :rejected(:reach_fell(..) | :gain_grew(..)) {
+  claim if result.ending
+      is :rejected(:reach_fell(..) | :reach_with_outlet_fell(..) | :gain_grew(..)) {
     last Audience.ask returned answer and answers_conflict(answer.edition)
   }
 

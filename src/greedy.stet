@@ -65,5 +65,9 @@ pub proof fn gain_only_shrinks(people: [Person], plan: [Addition], pick: Additio
   claim 0 <= gain_of(people, plan + [pick], outlet) <= gain_of(people, plan, outlet) <= people.size
   claim gain_of(people, plan + [pick], pick.outlet) == 0
 
+  // It shrinks by no more than the pick adds, so the reach with the outlet never falls.
+  claim gain_of(people, plan, outlet)
+    <= gain_of(people, plan, pick.outlet) + gain_of(people, plan + [pick], outlet)
+
   prove names_in(plan + [pick]) == names_in(plan) + [pick.outlet.name]
 }

@@ -27,7 +27,8 @@ pub data Plan {
 }
 
 // The most that an outlet can add, and how many outlets the plan had when that was measured.
-type Candidate { ceiling: Addition, measured_at: Size? }
+// `least_reach` is what the two reached together then, which a longer plan can't lower.
+type Candidate { ceiling: Addition, measured_at: Size?, least_reach: People }
 
 // An answer that was used, which showed that `outlet` adds `gain` people to `plan`.
 pub data Measurement { plan: List<Addition>, outlet: Outlet, gain: People }
@@ -55,8 +56,9 @@ pub type Planner {
   }
   claim is_heap(@queue.items(), leads)
   claim if @plan.edition is none {
-    @plan.reach == 0
-      and every candidate in @queue.items() { candidate.ceiling.gain == Int.max_value() }
+    @plan.reach == 0 and every candidate in @queue.items() {
+      candidate.ceiling.gain == Int.max_value() and candidate.least_reach == 0
+    }
   }
 
 pub data EditionChange { from: Name, to: Name }
@@ -65,12 +67,17 @@ pub data EditionChange { from: Name, to: Name }
 pub type Rejection =
   | other_edition(EditionChange)
   | reach_fell(outlet: Name, from: People, to: People)
+  | reach_with_outlet_fell(outlet: Name, from: People, to: People)
   | gain_grew(outlet: Name, from: People, to: People)
 
 fn leads(a: Candidate, b: Candidate) -> Bool { is_better(a.ceiling, b.ceiling) }
 
 fn unmeasured(outlet: Outlet) -> Candidate {
-  Candidate { ceiling: Addition { outlet, gain: Int.max_value() }, measured_at: none }
+  Candidate {
+    ceiling: Addition { outlet, gain: Int.max_value() },
+    measured_at: none,
+    least_reach: 0,
+  }
 }
 
 // With no `edition`, the first answer decides which one the plan is by.
@@ -147,6 +154,10 @@ pub fn Planner.learn(edit self, answer: Answer) {
     fail Rejection.reach_fell(outlet.name, @plan.reach, answer.people)
   }
 
+  if answer.people < leader.least_reach {
+    fail Rejection.reach_with_outlet_fell(outlet.name, leader.least_reach, answer.people)
+  }
+
   if gain > leader.ceiling.gain {
     fail Rejection.gain_grew(outlet.name, leader.ceiling.gain, gain)
   }
@@ -191,6 +202,7 @@ fn Planner.set_leaders_gain(edit self, gain: People) {
   measured = Candidate {
     ceiling: Addition { ..leader.ceiling, gain },
     measured_at: @plan.additions.size,
+    least_reach: @plan.reach + gain,
   }
 
   proof leads_is_an_order(rest + [measured])
@@ -332,6 +344,7 @@ pub spec fn Planner.is_true_answer(self, people: [Person], answer: Answer) -> Bo
 spec fn ceiling_holds(people: [Person], plan: [Addition], candidate: Candidate) -> Bool {
   gain = gain_of(people, plan, candidate.ceiling.outlet)
   gain <= candidate.ceiling.gain
+    and candidate.least_reach <= reach_of(people, names_in(plan)) + gain
     and if candidate.measured_at is some(size) {
       size < plan.size or (size == plan.size and gain == candidate.ceiling.gain)
     }

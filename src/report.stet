@@ -71,6 +71,8 @@ pub fn problem(ending: Ending) -> Text? {
       "{edition_change(change)}, which is its second change in this run"
     :rejected(:reach_fell(outlet, from, to)) =>
       contradiction("adding {outlet} cut the reach from {from} to {to}")
+    :rejected(:reach_with_outlet_fell(outlet, from, to)) =>
+      contradiction("the reach with {outlet} fell from {from} to {to} as the plan grew")
     :rejected(:gain_grew(outlet, from, to)) =>
       contradiction("the gain of {outlet} grew from {from} to {to}")
   }

@@ -43,6 +43,8 @@ proof fn ceilings_outlast_a_pick(
   pick = queue[0].ceiling
   prove every outlet in for_sale {
     gain_of(people, plan + [pick], outlet) <= gain_of(people, plan, outlet)
+      and reach_of(people, names_in(plan)) + gain_of(people, plan, outlet)
+        <= reach_of(people, names_in(plan + [pick])) + gain_of(people, plan + [pick], outlet)
   } by {
     greedy.gain_only_shrinks(people, plan, pick, outlet)
   }
