@@ -50,4 +50,5 @@
   come from that edition, so one stray answer from another edition is two changes, and stops the run.
 - If the plan was started again and can't be finished, the one with more outlets is printed, or the
   newer in a tie. The report names its edition.
-- Ctrl-C prints the plan so far, and counts a question that was under way as spent.
+- Ctrl-C, SIGTERM and SIGHUP print the plan so far, and count a question that was under way as spent.
+  The run then ends by that signal, even if the plan was completed just then.

@@ -176,7 +176,9 @@ fn expect_plan_printed(run: CommandResult, market: [Title], budget_cents: Int) {
     expect is_rate(row[4], gain, cents)
   }
 
-  status = if run.exit_code == 0 { "complete" } else { "INCOMPLETE" }
+  // A SIGTERM that comes with the last answer sets the exit code, but leaves the plan complete.
+  is_complete = run.exit_code == 0 or (run.exit_code == 143 and size == whole_plan.size)
+  status = if is_complete { "complete" } else { "INCOMPLETE" }
   totals_at = if size == 0 { 0 } else { size + 2 }
   expect lines[totals_at..totals_at + 3] == [
     "Plan: {status}, {size} {if size == 1 { "outlet" } else { "outlets" }}",
@@ -431,6 +433,17 @@ test "whatever fails, the allowance holds and no pick is wrong" {
   with_servers(() => {
     run = simulate(() => run_command("--budget 350 --questions {allowance}"))
     expect_rules_kept(run, allowance)
+  })
+}
+
+test "a signal that comes with the last answer leaves the plan complete" {
+  with_servers(() => {
+    run = simulate(
+      replay: "error_status(peer_call, 2), sigterm(peer_call, 11), order(3469605246), dice(364526190428)",
+      () => run_command("--budget 350 --questions 10"),
+    )
+    expect run.exit_code == 143 and run.stdout.contains("Plan: complete, 4 outlets\n")
+    expect_rules_kept(run, 10)
   })
 }
 
