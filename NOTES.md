@@ -1,28 +1,7 @@
 # Notes
 
 ## Open questions
-- **What do the two servers speak?** SPEC.md names no API, so the one in README.md is ours. Real
-  services would need changes to src/prices.stet and src/audience.stet alone. Other fields in a
-  reply are ignored, so if the prices came in pages, we'd plan from the first without a warning.
-- **Does "saved questions" mean questions that weren't asked, or answers kept on disk?** We read it
-  as the first. Nothing is kept between runs, and the allowance is for one run.
-- **Is a question that gets no answer charged for?** We can't know, so it counts as spent unless it
-  never left this machine. That includes one that the server refused, as with a 429.
-- **What should happen when the survey gets a new edition during a run?** We start the plan again
-  with the questions that are left, since the analyst has already allowed them. A second change
-  stops the run, since a server that keeps switching would use them all up for nothing.
-- **Should a run go on asking when too few questions are left to settle any outlet?** It does. With
-  5,000 affordable outlets, none of them free, `--questions 4999` pays for 4,999 questions and prints
-  an empty plan. A restart can spend the rest of the allowance in the same way. We could tell this
-  from the price list and stop at once, but would then report questions left over.
-- **Should the answer that reveals a new edition be used?** It isn't, so the new plan may pay for
-  that same question again. Keeping it would save one question in such a run.
-- **Should a reply with no stated length be asked for again if it isn't whole JSON?** It may have
-  broken off, or the server may be sending nonsense. We stop the run, so that an answer isn't paid
-  for twice. But nothing is kept, so running it again pays for every question again.
-- **Should a plan be printed after the server contradicts itself?** It is, marked only `INCOMPLETE`,
-  and the warning goes to standard error, so a saved report lacks it. After a restart, the longer
-  plan is printed, with that warning, whichever edition had the contradiction.
+None.
 
 ## Rules that must always hold
 1. My plan never costs more than my budget.
@@ -35,6 +14,10 @@
    questions spent. No outlet is a guess.
 
 ## Other rules
+- SPEC.md's "saved" questions are those that weren't asked. Nothing is kept between runs, and the
+  allowance is for one run.
+- A question that gets no answer counts as spent, unless it never left this machine. That includes
+  one that the server refused, as with a 429.
 - Names are compared by Unicode code point, so "Zine" comes before "eNews" in a tie.
 - An outlet that doesn't fit the money left is passed over, and cheaper ones can still be added.
 - An outlet that adds nobody is never added, even if it's free.
@@ -44,8 +27,11 @@
 - A question is tried up to four times, for 10 s each, after a lost reply, one that's shorter than
   it said, or a 408, 429, 500, 502, 503 or 504. Retry-After is obeyed, up to a day. Any other failure
   stops the run, even a refusal of one outlet, since that outlet might have been the next pick.
+- A reply with no stated length that isn't whole JSON stops the run, and isn't asked for again.
 - An answer stops the run if a gain grew, or if some outlets reach fewer people than a part of them
   did, even by one person. So the audience server mustn't round its counts.
+- The plan is still printed after a contradiction, with the warning, whichever edition had it.
+- A new edition starts the plan again, once, with the questions that are left.
 - The answer that reveals a new edition is spent, and its count isn't used. Every later answer has to
   come from that edition, so one stray answer from another edition is two changes, and stops the run.
 - If the plan was started again and can't be finished, the one with more outlets is printed, or the

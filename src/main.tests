@@ -402,6 +402,17 @@ test "two outlets can't reach fewer people than one of them did alone" {
   })
 }
 
+test "a contradiction in the new edition puts its warning on the old edition's plan" {
+  Peers.change_edition_after(7)
+  Peers.answer_wrongly(14, 1)
+  with_servers(() => {
+    run = run_command("--budget 350 --questions 50")
+    expect run.exit_code == 3 and picks_in(run.stdout) == [("Daily", 1000), ("Garden", 300)]
+    expect run.stdout.contains("Survey edition: spring\nStarted again")
+    expect run.stderr.contains("don't rely on this plan")
+  })
+}
+
 test "Ctrl-C prints what was settled, and counts the question that was under way" {
   with_servers(() => {
     set_peer("audience", :slow(2s))

@@ -54,6 +54,12 @@ def test_a_reply_that_breaks_off_is_counted_and_not_used():
     assert picks_in(result.stdout) == plan_by_asking_everything(servers.SAMPLE, 350)[0], result
 
 
+def test_broken_json_with_no_stated_length_stops_the_run():
+    result, charged = plan(servers.SAMPLE, 350, 11, cut_short_on=[6], states_length=False)
+    assert (result.returncode, charged) == (3, 6), (result, charged)
+    assert picks_in(result.stdout) == [("Daily", 1000)], result
+
+
 def test_lost_output_still_tells_the_questions_spent():
     with open("/dev/full", "w") as full:
         result, _ = plan(servers.SAMPLE, 350, 20, stdout=full)
@@ -78,5 +84,6 @@ def test_a_large_market():
 
 test_a_dropped_connection_is_counted()
 test_a_reply_that_breaks_off_is_counted_and_not_used()
+test_broken_json_with_no_stated_length_stops_the_run()
 test_lost_output_still_tells_the_questions_spent()
 test_a_large_market()

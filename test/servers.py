@@ -29,11 +29,12 @@ SAMPLE = {
 }
 
 
-def run(command, market, hang_up_on=(), cut_short_on=(), **options):
+def run(command, market, hang_up_on=(), cut_short_on=(), states_length=True, **options):
     """Runs the command against the market, and returns its result and the questions charged for.
 
     The questions whose numbers are in `hang_up_on` are charged for, but get no reply. Those in
-    `cut_short_on` get a 200 whose body breaks off.
+    `cut_short_on` get a 200 whose body breaks off. Without `states_length`, a reply ends when its
+    connection closes.
     """
     charged = 0
 
@@ -60,10 +61,11 @@ def run(command, market, hang_up_on=(), cut_short_on=(), **options):
         def reply(self, value, cut_short=False):
             body = json.dumps(value).encode()
             self.send_response(200)
-            self.send_header("Content-Length", str(len(body)))
+            if states_length:
+                self.send_header("Content-Length", str(len(body)))
             self.end_headers()
             self.wfile.write(body[:-2] if cut_short else body)
-            self.close_connection = cut_short
+            self.close_connection = cut_short or not states_length
 
         def log_message(self, *_):
             pass
