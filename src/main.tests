@@ -221,6 +221,26 @@ test "on any market, each printed number is right" (
   })
 }
 
+// ## Too few questions
+
+test "nothing is asked if the allowance can't settle the first outlet" {
+  allowance = each(4, 0)
+  with_servers(() => {
+    run = run_command("--budget 350 --questions {allowance}")
+    expect Peers.charged == 0
+
+    reason = "too few questions to settle the next outlet (needed: at least 5, left: {allowance})"
+    stdout = """
+      Plan: INCOMPLETE, 0 outlets
+      Reach: 0 people
+      Cost: $0.00 of $350.00
+      Questions spent: 0 of {allowance}
+
+      """
+    expect run == CommandResult { exit_code: 1, stdout, stderr: "who-else: {reason}\n" }
+  })
+}
+
 // ## Editions
 
 test "whenever the edition changes, the plan comes from the new one alone" {
