@@ -53,3 +53,12 @@ pub spec fn is_worth_asking(
     and not is_outdone(edition, for_sale, plan, outlet)
     and every Audience.ask(_, names) returned _ { names != names_in(plan) + [outlet.name] }
 }
+
+pub spec fn has_answer(outlet: Outlet) -> Bool {
+  any Audience.ask(_, names) returned _ { names.last() == outlet.name }
+}
+
+// How many of the outlets that could be bought after the plan have no answer yet.
+pub spec fn outlets_unanswered(for_sale: [Outlet], budget: Usd, plan: [Addition]) -> Int {
+  for_sale.count(outlet => outlet.price <= budget - price_of(plan) and not has_answer(outlet))
+}

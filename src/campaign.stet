@@ -1,5 +1,5 @@
 // Puts the planner's questions to the audience server, until the plan is complete or can't go on.
-import ./answers { has_no_guess, is_worth_asking, was_measured }
+import ./answers { has_no_guess, is_worth_asking, outlets_unanswered, was_measured }
 import ./audience { Audience, NoAnswer, questions_sent }
 import ./editions { all_from, changed_twice, editions_seen, all_but_last_from }
 import ./greedy { Person, Population, is_complete, is_greedy, names_in, reach_of }
@@ -33,13 +33,16 @@ pub spec fn is_sound(plan: Plan, for_sale: [Outlet], budget: Dollars) -> Bool {
 }
 
 // Whether these are the names of a plan so far, and then of an outlet that could still come next.
-spec fn is_needed(names: [Name], for_sale: [Outlet], budget: Dollars) -> Bool {
+// Unless it's free, the questions left must also cover every outlet that has no answer yet.
+spec fn is_needed(names: [Name], for_sale: [Outlet], budget: Dollars, questions_left: Int) -> Bool {
   any plan: Plan {
     all_from(plan.edition, editions_seen())
       and is_sound(plan, for_sale, budget)
       and any outlet in for_sale {
         names == names_in(plan.additions) + [outlet.name]
           and is_worth_asking(plan.edition, for_sale, budget, plan.additions, outlet)
+          and (outlet.price == 0
+            or outlets_unanswered(for_sale, budget, plan.additions) <= questions_left)
       }
   }
 }
@@ -145,8 +148,11 @@ fn attempt(outlets: [Outlet], budget: Dollars, edition: Name?, edit audience: Au
     last Audience.ask returned answer and answers_conflict(answer.edition)
   }
 
-  // Nothing is asked about an outlet that the budget or this attempt's answers have ruled out.
-  claim before Audience.ask(_, names) { is_needed(names, outlets, budget) }
+  // Nothing is asked about an outlet that the budget or this attempt's answers have ruled out, or
+  // with too few questions left to settle one.
+  claim before Audience.ask(meter, names) {
+    is_needed(names, outlets, budget, meter.allowance - meter.spent)
+  }
 
   // It only stops early at a question that was needed, and has every outlet that was settled by
   // then.

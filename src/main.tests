@@ -8,15 +8,17 @@ import ./markets { Budget, Sketch, Title, newsstand, title }
 
 // ## The fake servers
 
-// The spring edition describes `market`, and the others describe `fall_market()`.
+// The spring edition describes `market`, and the others describe `later_market`.
 type Edition = spring | fall | winter
 
 shared type Servers {
   market: List<Title> = newsstand(),
+  later_market: List<Title> = fall_market(),
   editions: List<Edition> = [:spring],   // for each question in turn, and the last for all the rest
   wrong_answers: Map<Int, Int> = Map(),  // by the question's number
   household: Int = 1,                    // how many people each reader stands for
   charged: Int = 0,
+  questions: List<List<Text>> = [],
 }
 
 fn fall_market() -> List<Title> {
@@ -43,7 +45,8 @@ Servers is Peers {
     asked = json.try_decode<Asked>(request.body) else panic("a question is JSON")
     edition = @editions[min(@charged, @editions.size - 1)]
     @charged += 1
-    market = if edition is :spring { @market } else { fall_market() }
+    @questions.push(asked.outlets)
+    market = if edition is :spring { @market } else { @later_market }
     readers = markets.people_reached(market, asked.outlets)
     people = @wrong_answers.get(@charged) else (readers * @household)
     FakeResponse { body: json.object().put("edition", edition.name).put("people", people).finish() }
@@ -53,7 +56,15 @@ Servers is Peers {
 with scenarios
 with Peers = Servers {}
 
-fn Servers.sell(edit self, take market: List<Title>) { @market = market }
+fn Servers.sell(edit self, take market: List<Title>) {
+  @market = market
+  @later_market = market
+}
+
+fn Servers.forget_questions(edit self) {
+  @charged = 0
+  @questions.clear()
+}
 
 fn Servers.count_each_reader_as(edit self, people: Int) { @household = people }
 
@@ -238,6 +249,70 @@ test "nothing is asked if the allowance can't settle the first outlet" {
 
       """
     expect run == CommandResult { exit_code: 1, stdout, stderr: "who-else: {reason}\n" }
+  })
+}
+
+// Returns the questions that a run should spend, and why it should stop if it can't finish.
+// `questions` are those of a run with no limit, in which the plan starts again at `restart_at`.
+fn expected_stop(
+  market: [Title],
+  budget_cents: Int,
+  questions: [List<Text>],
+  restart_at: Int,
+  allowance: Int,
+) -> (Int, Text?) {
+  for spent, names in questions {
+    (plan, candidate) = (names[..names.size - 1], names[names.size - 1])
+    cost = market.filter(title => plan.has(title.name)).sum(title => title.cents)
+    answered = questions[(if spent >= restart_at { restart_at } else { 0 })..spent]
+    needed = market.count(title => {
+      cost + title.cents <= budget_cents and not answered.any(asked => asked.has(title.name))
+    })
+
+    left = allowance - spent
+    if left < needed and market.any(title => title.name == candidate and title.cents > 0) {
+      numbers = "needed: at least {needed}, left: {left}"
+      return (spent, "too few questions to settle the next outlet ({numbers})")
+    }
+
+    if left == 0 {
+      return (spent, "the questions ran out before the next outlet was settled")
+    }
+  }
+
+  (questions.size, none)
+}
+
+type Sketches = List<Sketch> where it.size <= 6
+
+test "at every allowance, no hopeless question is paid for and no outlet is lost" (
+  sketches: Sketches,
+  budget: Budget,
+  spring_answers: ChangeAfter,
+) {
+  market = markets.market_of(sketches)
+  restart_at = if spring_answers == 0 { 0 } else { spring_answers + 1 }
+  Peers.sell(market)
+  Peers.change_edition_after(spring_answers)
+
+  with_servers(() => {
+    options = "--budget 0.{budget.zero_pad(2)} --questions"
+    whole_plan = picks_in(run_command("{options} 1000").stdout)
+    questions = Peers.questions
+
+    // Each question names the outlets that the answers before it have settled.
+    settled = questions.map(names => names.size - 1) + [whole_plan.size]
+    for allowance in 0..=questions.size {
+      Peers.forget_questions()
+      run = run_command("{options} {allowance}")
+      (spent, reason) = expected_stop(market, budget, questions, restart_at, allowance)
+      expect Peers.questions == questions[..spent]
+      expect run.exit_code == if reason is none { 0 } else { 1 }
+      expect run.stderr == if reason is some(words) { "who-else: {words}\n" } else { "" }
+
+      picks = picks_in(run.stdout)
+      expect whole_plan.starts_with(picks) and settled[..allowance + 1].max() == picks.size
+    }
   })
 }
 
