@@ -1,7 +1,10 @@
 # Notes
 
 ## Open questions
-None.
+- **Should a run with too few questions go on, in case it's lucky?** We stop, since the price list
+  can't show that, so rule 7 leaves out two kinds of luck. An answer may be so large that no other
+  could beat it, as answers end at 2^63 - 1: that takes 8 billion people for a cent, with every rival
+  over $11.5 million. Or a new edition may come, in which a free outlet that added nobody adds someone.
 
 ## Rules that must always hold
 1. My plan never costs more than my budget.
@@ -12,6 +15,10 @@ None.
 5. I don't pay to ask about an outlet that earlier answers or my budget have already ruled out.
 6. If the run stops early, I'm told so, and still get the outlets that were settled and the count of
    questions spent. No outlet is a guess.
+7. Stopping for too few questions never costs me an outlet that my allowance would have settled.
+8. I don't pay for a new question about an outlet that isn't free, if fewer questions are left than
+   affordable outlets with no answer yet. That's the only time that my allowance is blamed while a
+   question is left, and the numbers that I'm given are true.
 
 ## Other rules
 - SPEC.md's "saved" questions are those that weren't asked. Nothing is kept between runs, and the
@@ -27,6 +34,7 @@ None.
 - A question is tried up to four times, for 10 s each, after a lost reply, one that's shorter than
   it said, or a 408, 429, 500, 502, 503 or 504. Retry-After is obeyed, up to a day. Any other failure
   stops the run, even a refusal of one outlet, since that outlet might have been the next pick.
+- A retry needs only one question left, even if that's too few to settle an outlet.
 - A reply with no stated length that isn't whole JSON stops the run, and isn't asked for again.
 - An answer stops the run if a gain grew, or if some outlets reach fewer people than a part of them
   did, even by one person. So the audience server mustn't round its counts.

@@ -1,12 +1,16 @@
 // Puts the planner's questions to the audience server, until the plan is complete or can't go on.
-import ./answers { has_no_guess, is_worth_asking, outlets_unanswered, was_measured }
-import ./audience { Audience, NoAnswer, questions_sent }
+import ./answers { has_answer, has_no_guess, is_worth_asking, outlets_unanswered, was_measured }
+import ./audience { Audience, Count, NoAnswer, questions_sent }
 import ./editions { all_from, changed_twice, editions_seen, all_but_last_from }
 import ./greedy { Person, Population, is_complete, is_greedy, names_in, reach_of }
 import ./outlets { Dollars, Name, Outlet, gain_sum, has_no_name_twice, price_of, times_bought }
-import ./planner { EditionChange, Plan, Planner, Rejection }
+import ./planner { EditionChange, Plan, Planner, Rejection, is_measured, outlets_unmeasured }
 
-pub type Ending = complete | unanswered(outlet: Name, NoAnswer) | rejected(Rejection)
+pub type Ending =
+  | complete
+  | too_few_questions(needed: Count, left: Count)
+  | unanswered(outlet: Name, NoAnswer)
+  | rejected(Rejection)
 
 // However the run ended, the plan has the outlets that were settled by then.
 pub data Outcome { plan: Plan, ending: Ending, restart: EditionChange? = none }
@@ -100,6 +104,11 @@ pub fn build(outlets: [Outlet], budget: Dollars, edit audience: Audience) -> Out
     audience.spent == audience.allowance
   }
 
+  // It may say that too few are left, with their true number. `attempt` says what `needed` is.
+  claim if result.ending is :too_few_questions(needed, left) {
+    left == audience.allowance - audience.spent and left < needed
+  }
+
   // A second change of edition stops the run at once, and a first one doesn't.
   claim before Audience.ask(_, _) { not changed_twice(editions_seen()) }
   claim (result.ending is :rejected(:other_edition(_))) == changed_twice(editions_seen())
@@ -157,7 +166,7 @@ fn attempt(outlets: [Outlet], budget: Dollars, edition: Name?, edit audience: Au
   // It only stops early at a question that was needed, and has every outlet that was settled by
   // then.
   claim match result.ending {
-    :complete => Audience.ask never failed
+    :complete | :too_few_questions(..) => Audience.ask never failed
     :unanswered(outlet, reason) => any Audience.ask(_, names) failed failure {
       names == names_in(result.plan.additions) + [outlet] and failure == reason
     }
@@ -170,6 +179,19 @@ fn attempt(outlets: [Outlet], budget: Dollars, edition: Name?, edit audience: Au
     audience.spent == audience.allowance
   }
 
+  // It only has too few questions if more outlets lack an answer than there are questions left, and
+  // every free outlet has been dealt with.
+  claim if result.ending is :too_few_questions(needed, left) {
+    left == audience.allowance - audience.spent
+      and left < needed
+      and needed == outlets_unanswered(outlets, budget, result.plan.additions)
+      and every people: Population {
+        if edition_describes(result.plan.edition, people) {
+          greedy.has_every_free_outlet(people, outlets, result.plan.additions)
+        }
+      }
+  }
+
   // It ends at the first answer that's from another edition than the plan's.
   claim result.restart is none and (edition is none or result.plan.edition == edition)
   claim before Audience.ask(_, _) {
@@ -177,7 +199,7 @@ fn attempt(outlets: [Outlet], budget: Dollars, edition: Name?, edit audience: Au
   }
 
   claim match result.ending {
-    :complete => all_from(result.plan.edition, editions_seen())
+    :complete | :too_few_questions(..) => all_from(result.plan.edition, editions_seen())
     :unanswered(..) => all_but_last_from(result.plan.edition, none, editions_seen())
     :rejected(:other_edition(change)) => all_but_last_from(change.from, change.to, editions_seen())
       and result.plan.edition == change.from
@@ -233,6 +255,19 @@ fn attempt(outlets: [Outlet], budget: Dollars, edition: Name?, edit audience: Au
       planner.plan.additions,
       planner.leader(),
     )
+
+    prove every outlet in outlets {
+      has_answer(outlet) == is_measured(planner.measurements, outlet.name)
+    }
+
+    prove outlets_unanswered(outlets, budget, so_far)
+      == outlets_unmeasured(planner.measurements, outlets, budget - planner.plan.cost)
+
+    (needed, left) = (planner.answers_awaited(), audience.allowance - audience.spent)
+    if left < needed {
+      return Outcome { plan: planner.plan, ending: :too_few_questions(needed, left) }
+    }
+
     answer = audience.ask(names) catch e {
       candidate = names[names.size - 1]
       return Outcome { plan: planner.plan, ending: :unanswered(candidate, e) }

@@ -60,6 +60,11 @@ pub spec fn is_complete(
   every outlet in for_sale { not is_eligible(people, budget, plan, outlet) }
 }
 
+// Whether no free outlet would add anyone to the plan.
+pub spec fn has_every_free_outlet(people: [Person], for_sale: [Outlet], plan: [Addition]) -> Bool {
+  every outlet in for_sale { outlet.price > 0 or gain_of(people, plan, outlet) <= 0 }
+}
+
 // The fact that lets an old answer stand in for a new question.
 pub proof fn gain_only_shrinks(people: [Person], plan: [Addition], pick: Addition, outlet: Outlet) {
   claim 0 <= gain_of(people, plan + [pick], outlet) <= gain_of(people, plan, outlet) <= people.size

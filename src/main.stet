@@ -33,6 +33,7 @@ table Exit         | code: u8 {
 
 table exit_after(ending: campaign.Ending) -> Exit {
   :complete                        => :complete
+  :too_few_questions(_, _)         => :out_of_questions
   :unanswered(_, :allowance_spent) => :out_of_questions
   else                             => :stopped
 }

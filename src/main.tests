@@ -223,9 +223,10 @@ test "on any market, each printed number is right" (
     expect ample.stdout.ends_with("Questions spent: {needed.with_commas()} of 1,000,000\n")
     expect_plan_printed(ample, market, budget_cents)
 
+    (due, _) = expected_stop(market, budget_cents, Peers.questions, 0, allowance)
     limited = run_command("--budget {budget_option} --questions {allowance}")
     spent = Peers.charged - needed
-    expect spent == min(allowance, needed)
+    expect spent == due
     expect limited.exit_code == if allowance < needed { 1 } else { 0 }
     expect limited.stdout.ends_with("Questions spent: {spent} of {allowance}\n")
     expect_plan_printed(limited, market, budget_cents)
@@ -249,6 +250,44 @@ test "nothing is asked if the allowance can't settle the first outlet" {
 
       """
     expect run == CommandResult { exit_code: 1, stdout, stderr: "who-else: {reason}\n" }
+  })
+}
+
+test "one question for each outlet settles the first" {
+  with_servers(() => {
+    run = run_command("--budget 350 --questions 5")
+    expect run.exit_code == 1 and picks_in(run.stdout) == [("Daily", 1000)]
+    expect run.stdout.contains("Questions spent: 5 of 5\n")
+    expect run.stderr == "who-else: the questions ran out before the next outlet was settled\n"
+  })
+}
+
+test "an outlet that's too dear needs no question" {
+  with_servers(() => {
+    run = run_command("--budget 60 --questions 2")
+    expect run.exit_code == 0 and picks_in(run.stdout) == [("Garden", 300)]
+    expect run.stdout.contains("Plan: complete") and run.stdout.ends_with("spent: 2 of 2\n")
+  })
+}
+
+test "a free outlet is still asked about, since one question can settle it" {
+  Peers.sell(newsstand() + [title("Flyer", 0, 5001, 5010)])
+  with_servers(() => {
+    run = run_command("--budget 350 --questions 5")
+    expect run.exit_code == 1 and picks_in(run.stdout) == [("Flyer", 10)]
+    expect run.stdout.contains("Questions spent: 1 of 5\n")
+    expect run.stderr.ends_with("(needed: at least 5, left: 4)\n")
+  })
+}
+
+test "a new edition isn't asked about if the questions left can't settle an outlet" {
+  Peers.change_edition_after(6)
+  with_servers(() => {
+    run = run_command("--budget 350 --questions 11")
+    expect run.exit_code == 1 and picks_in(run.stdout) == [("Daily", 1000)]
+    expect run.stdout.contains("Survey edition: spring\nStarted again")
+    expect run.stdout.contains("Questions spent: 7 of 11\n")
+    expect run.stderr.ends_with("(needed: at least 5, left: 4)\n")
   })
 }
 
@@ -390,7 +429,7 @@ test "whenever a second change comes, its answer is the last that's paid for" {
 test "a new edition is named even if no question is left for it" {
   Peers.change_edition_after(1)
   with_servers(() => {
-    run = run_command("--budget 350 --questions 2")
+    run = run_command("--budget 60 --questions 2")
     expect run.exit_code == 1 and run.stdout.contains("Survey edition: fall\nStarted again")
   })
 }
@@ -437,7 +476,7 @@ test "without prices, nothing is asked" {
 test "questions whose replies come too late are reported as spent" {
   with_servers(() => {
     set_peer_behavior("audience", Behavior { delay: 1m })
-    run = run_command("--budget 350 --questions 3")
+    run = run_command("--budget 60 --questions 3")
     expect run.exit_code == 3 and Peers.charged == 3
     expect run.stdout.contains("spent: 3 of 3 (3 got no answer, but may have been charged for)\n")
   })
@@ -446,7 +485,7 @@ test "questions whose replies come too late are reported as spent" {
 test "a refused question is reported with the outlet that it was about" {
   with_servers(() => {
     set_peer("audience", :status(404))
-    run = run_command("--budget 350 --questions 3")
+    run = run_command("--budget 60 --questions 3")
     expect run.exit_code == 3 and run.stderr.contains("no answer about Puzzle: ")
     expect run.stderr.contains("404")
   })
@@ -459,7 +498,7 @@ test "a wait that the server asks for is announced" {
       headers: [("retry-after", "90")],
     })
 
-    run = run_command("--budget 350 --questions 2")
+    run = run_command("--budget 60 --questions 2")
     expect run.stderr.count("the audience server asked for a wait of ") == 1
   })
 }
@@ -467,7 +506,7 @@ test "a wait that the server asks for is announced" {
 test "a server that's down costs no questions" {
   with_servers(() => {
     set_peer("audience", :down)
-    run = run_command("--budget 350 --questions 3")
+    run = run_command("--budget 60 --questions 3")
     expect run.exit_code == 3 and run.stdout.ends_with("Questions spent: 0 of 3\n")
   })
 }

@@ -33,13 +33,15 @@ type Candidate { ceiling: Addition, measured_at: Size?, least_reach: People }
 // An answer that was used, which showed that `outlet` adds `gain` people to `plan`.
 pub data Measurement { plan: List<Addition>, outlet: Outlet, gain: People }
 
-// `queue` has the outlets that are affordable and may still add someone.
+// `queue` has the outlets that are affordable and may still add someone, and `unmeasured_count`
+// says how many of those have had no answer, so that they needn't be counted for each question.
 pub type Planner {
   pub readonly budget: Dollars,
   pub readonly for_sale: ProofOnly<List<Outlet>>,
   pub readonly plan: Plan,
   pub readonly measurements: ProofOnly<List<Measurement>> = proof_only([]),
   queue: Heap<Candidate>,
+  unmeasured_count: Size,
 }
   claim @plan.cost == price_of(@plan.additions) and @plan.cost <= @budget
   claim every candidate in @queue.items() { candidate.ceiling.outlet.price <= @budget - @plan.cost }
@@ -54,6 +56,8 @@ pub type Planner {
     @for_sale.has(measurement.outlet)
       and is_remembered(measurement, @plan.additions, @queue.items())
   }
+  claim @unmeasured_count == @queue.items().count(candidate => candidate.measured_at is none)
+  claim unmeasured_are_queued(@measurements, @for_sale, @budget - @plan.cost, @queue.items())
   claim is_heap(@queue.items(), leads)
   claim if @plan.edition is none {
     @plan.reach == 0 and every candidate in @queue.items() {
@@ -92,6 +96,7 @@ pub fn Planner.new(outlets: [Outlet], budget: Dollars, edition: Name? = none) ->
     budget,
     for_sale: proof_only(outlets),
     plan: Plan { edition },
+    unmeasured_count: candidates.size,
     queue: Heap.of(candidates, leads),
   }
 }
@@ -110,6 +115,28 @@ pub fn Planner.question(self) -> List<Name>? {
   var names = @plan.additions.map(addition => addition.outlet.name)
   names.push(leader.ceiling.outlet.name)
   names
+}
+
+// Returns how many outlets need a first answer before the next one can be settled. A free outlet
+// waits for none of them, since it beats them whatever they reach.
+pub fn Planner.answers_awaited(self) -> Size {
+  claim result
+    == if @queue.size == 0 or @leader().price == 0 {
+      0
+    } else {
+      outlets_unmeasured(@measurements, @for_sale, @budget - @plan.cost)
+    }
+
+  claim every people: Population {
+    if result > 0 and @agrees_with(people) {
+      greedy.has_every_free_outlet(people, @for_sale, @plan.additions)
+    }
+  }
+
+  proof leads_is_an_order(@queue.items())
+  proof unmeasured_counts_agree(@measurements, @for_sale, @budget - @plan.cost, @queue.items())
+  leader = @queue.peek() else return 0
+  if leader.ceiling.outlet.price == 0 { 0 } else { @unmeasured_count }
 }
 
 // Takes the answer to `question()`, and adds an outlet to the plan if that settles one.
@@ -170,7 +197,13 @@ pub fn Planner.learn(edit self, answer: Answer) {
 fn Planner.set_leaders_gain(edit self, gain: People) {
   require @queue.size > 0 and @plan.edition is not none
   proved require gain <= @queue.items()[0].ceiling.gain and not @has_settled_leader()
-  claim identical(self, Planner { ..old self, queue: @queue, measurements: @measurements })
+  claim identical(self, Planner {
+    ..old self,
+    queue: @queue,
+    unmeasured_count: @unmeasured_count,
+    measurements: @measurements,
+  })
+
   claim @measurements
     == old @measurements
       + [Measurement { plan: @plan.additions, outlet: (old self).leader(), gain }]
@@ -197,6 +230,7 @@ fn Planner.set_leaders_gain(edit self, gain: People) {
   @measurements = proof_only(
     @measurements + [Measurement { plan: @plan.additions, outlet: leader.ceiling.outlet, gain }]
   )
+  if leader.measured_at is none { @unmeasured_count -= 1 }
   if gain == 0 { return }
 
   measured = Candidate {
@@ -231,8 +265,25 @@ fn Planner.add_leader_if_settled(edit self) {
   @plan.reach += addition.gain
   @plan.additions.push(addition)
 
+  spec rest = @queue.items()
+  prove every name: Name {
+    times_bought(@plan.additions, name) + times_queued(rest, name) <= 1
+  }
+
+  prove @unmeasured_count == rest.count(candidate => candidate.measured_at is none)
+
   money_left = @budget - @plan.cost
   @queue.retain(candidate => candidate.ceiling.outlet.price <= money_left, leads)
+  prove every name: Name {
+    times_queued(@queue.items(), name) <= times_queued(rest, name)
+  }
+
+  prove @queue.items().count(candidate => candidate.measured_at is none)
+    <= rest.count(candidate => candidate.measured_at is none)
+  if @unmeasured_count > 0 {
+    @unmeasured_count = @queue.unordered().count(candidate => candidate.measured_at is none)
+  }
+
   proof leads_is_an_order(@queue.items())
 
   prove every people: Population {
@@ -293,6 +344,30 @@ spec fn is_remembered(measurement: Measurement, plan: [Addition], queue: [Candid
 
 spec fn times_queued(queue: [Candidate], name: Name) -> Int {
   queue.count(candidate => candidate.ceiling.outlet.name == name)
+}
+
+pub spec fn is_measured(measurements: [Measurement], name: Name) -> Bool {
+  any measurement in measurements { measurement.outlet.name == name }
+}
+
+pub spec fn outlets_unmeasured(measurements: [Measurement], for_sale: [Outlet], money: Usd) -> Int {
+  for_sale.count(outlet => outlet.price <= money and not is_measured(measurements, outlet.name))
+}
+
+spec fn unmeasured_are_queued(
+  measurements: [Measurement],
+  for_sale: [Outlet],
+  money_left: Usd,
+  queue: [Candidate],
+) -> Bool {
+  (every candidate in queue {
+    (candidate.measured_at is not none) == is_measured(measurements, candidate.ceiling.outlet.name)
+  })
+    and every outlet in for_sale {
+      if outlet.price <= money_left and not is_measured(measurements, outlet.name) {
+        any candidate in queue { candidate.ceiling.outlet == outlet }
+      }
+    }
 }
 
 spec fn shows(measurements: [Measurement], plan: [Addition], addition: Addition) -> Bool {

@@ -113,6 +113,16 @@ test "an outlet that's too dear, or has added nobody, isn't asked about" {
   expect plan_for(market, 0.99).questions.is_empty()
 }
 
+test "an outlet that a pick puts out of reach is no longer awaited" {
+  // The largest answer that there is settles "a" before the others have been asked about.
+  market = [title("a", 1, 1, 1), title("b", 2, 1, 1), title("c", 3, 1, 1)]
+  var planner = Planner.new(markets.outlets_of(market), 3)
+  expect planner.answers_awaited() == 3
+
+  planner.learn(Answer { edition: "spring", people: Int.max_value() })
+  expect planner.plan.additions.size == 1 and planner.answers_awaited() == 1
+}
+
 test "an answer that can't be used changes nothing" {
   var planner = Planner.new(markets.outlets_of([title("a", 1, 1, 1), title("b", 1, 1, 1)]), 2)
   planner.learn(Answer { edition: "spring", people: 100 })

@@ -63,6 +63,8 @@ fn questions_spent(audience: Audience) -> Text {
 pub fn problem(ending: Ending) -> Text? {
   match ending {
     :complete => none
+    :too_few_questions(needed, left) => "too few questions to settle the next outlet "
+      + "(needed: at least {needed.with_commas()}, left: {left.with_commas()})"
     :unanswered(_, :allowance_spent) => "the questions ran out before the next outlet was settled"
     :unanswered(_, :interrupted) => "interrupted"
     :unanswered(outlet, :server_failed(reason)) =>

@@ -43,8 +43,16 @@ def test_a_dropped_connection_is_counted():
     assert "Questions spent: 11 of 11 (2 got no answer" in result.stdout, result
     assert picks_in(result.stdout) == plan_by_asking_everything(servers.SAMPLE, 350)[0], result
 
-    result, charged = plan(servers.SAMPLE, 350, 2, hang_up_on=[2])
+    result, charged = plan(servers.SAMPLE, 60, 2, hang_up_on=[2])
     assert (result.returncode, charged) == (3, 2), (result, charged)
+
+
+def test_a_lost_reply_is_asked_for_again_before_the_run_gives_up():
+    result, charged = plan(servers.SAMPLE, 350, 5, hang_up_on=[1])
+    assert (result.returncode, charged) == (1, 2), (result, charged)
+    assert result.stdout.startswith("Plan: INCOMPLETE, 0 outlets\n"), result
+    assert "Questions spent: 2 of 5 (1 got no answer" in result.stdout, result
+    assert result.stderr.endswith("(needed: at least 4, left: 3)\n"), result
 
 
 def test_a_reply_that_breaks_off_is_counted_and_not_used():
@@ -81,8 +89,13 @@ def test_a_large_market():
     assert charged < plain_questions / 10, (charged, plain_questions)
     print(f"{len(expected)} picks took {charged} questions, and not {plain_questions}")
 
+    result, charged = plan(market, 1500, 4999)
+    assert (result.returncode, charged) == (1, 0), (result, charged)
+    assert result.stderr.endswith("(needed: at least 5,000, left: 4,999)\n"), result
+
 
 test_a_dropped_connection_is_counted()
+test_a_lost_reply_is_asked_for_again_before_the_run_gives_up()
 test_a_reply_that_breaks_off_is_counted_and_not_used()
 test_broken_json_with_no_stated_length_stops_the_run()
 test_lost_output_still_tells_the_questions_spent()

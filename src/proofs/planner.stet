@@ -49,3 +49,28 @@ proof fn ceilings_outlast_a_pick(
     greedy.gain_only_shrinks(people, plan, pick, outlet)
   }
 }
+
+proof fn unmeasured_counts_agree(
+  measurements: [Measurement],
+  for_sale: [Outlet],
+  money_left: Usd,
+  queue: [Candidate],
+) {
+  require has_no_name_twice(for_sale) and every name: Name { times_queued(queue, name) <= 1 }
+  require unmeasured_are_queued(measurements, for_sale, money_left, queue)
+  require every candidate in queue {
+    for_sale.has(candidate.ceiling.outlet) and candidate.ceiling.outlet.price <= money_left
+  }
+
+  claim queue.count(candidate => candidate.measured_at is none)
+    == outlets_unmeasured(measurements, for_sale, money_left)
+
+  waiting = queue.filter(candidate => candidate.measured_at is none)
+  wanted = for_sale.filter(
+    outlet => outlet.price <= money_left and not is_measured(measurements, outlet.name)
+  )
+  prove queue.all_distinct(candidate => candidate.ceiling.outlet.name)
+  prove for_sale.all_distinct(outlet => outlet.name)
+  pigeonhole(waiting, candidate => candidate.ceiling.outlet.name, wanted.map(outlet => outlet.name))
+  pigeonhole(wanted, outlet => outlet.name, waiting.map(candidate => candidate.ceiling.outlet.name))
+}
