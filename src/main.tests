@@ -536,6 +536,16 @@ test "two outlets can't reach fewer people than one of them did alone" {
   })
 }
 
+test "a saved report says that its plan can't be relied on" {
+  Peers.sell([title("Blog", 1, 1, 100), title("Daily", 100, 51, 1050)])
+  Peers.answer_wrongly(3, 500)
+  with_servers(() => {
+    expect run_command("--budget 350 --questions 50").stdout.lines().last()
+      == "Stopped: the audience server's answers can't all be true, so don't rely on this plan: "
+        + "the reach with Daily fell from 1000 to 500 as the plan grew"
+  })
+}
+
 test "a contradiction in the new edition puts its warning on the old edition's plan" {
   Peers.change_edition_after(7)
   Peers.answer_wrongly(14, 1)
