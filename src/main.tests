@@ -16,6 +16,7 @@ shared type Servers {
   later_market: List<Title> = fall_market(),
   editions: List<Edition> = [:spring],   // for each question in turn, and the last for all the rest
   wrong_answers: Map<Int, Int> = Map(),  // by the question's number
+  edition_suffix: Text = "",             // added to each edition's name
   household: Int = 1,                    // how many people each reader stands for
   charged: Int = 0,
   questions: List<List<Text>> = [],
@@ -49,7 +50,8 @@ Servers is Peers {
     market = if edition is :spring { @market } else { @later_market }
     readers = markets.people_reached(market, asked.outlets)
     people = @wrong_answers.get(@charged) else (readers * @household)
-    FakeResponse { body: json.object().put("edition", edition.name).put("people", people).finish() }
+    name = "{edition.name}{@edition_suffix}"
+    FakeResponse { body: json.object().put("edition", name).put("people", people).finish() }
   }
 }
 
@@ -73,6 +75,8 @@ fn Servers.answer_from(edit self, take editions: List<Edition>) { @editions = ed
 fn Servers.change_edition_after(edit self, answers: Int) {
   @editions = List.filled(answers, Edition.spring) + [:fall]
 }
+
+fn Servers.end_edition_names_with(edit self, take suffix: Text) { @edition_suffix = suffix }
 
 fn Servers.answer_wrongly(edit self, question: Int, people: Int) {
   @wrong_answers[question] = people
@@ -166,8 +170,26 @@ fn is_rate(printed: Str, people: Int, cents: Int) -> Bool {
   "${printed}" == money(hundredths) and 2 * (hundredths * cents - people * 100_00).abs() <= cents
 }
 
+// An incomplete report ends with the reason that's on standard error, and a complete one has none.
+fn expect_reason_printed(run: CommandResult) {
+  lines = run.stdout.lines()
+  stopped = lines.filter(line => line.starts_with("Stopped:"))
+  if lines.any(line => line.starts_with("Plan: complete")) {
+    expect stopped.is_empty()
+    return
+  }
+
+  complaints = run.stderr.lines().filter_map(line => line.strip_prefix("who-else: "))
+  reason = complaints.last() else panic("an early stop is explained")
+  expect stopped.size == 1 and run.stdout.ends_with("\nStopped: {reason}\n")
+  expect not reason.char_list().any(char => char.is_unsafe_to_print())
+  expect not run.stdout.contains("placeholder-token")
+}
+
 // Checks each number in the table and in the totals, by what the fake servers know.
 fn expect_plan_printed(run: CommandResult, market: [Title], budget_cents: Int) {
+  expect_reason_printed(run)
+
   whole_plan = markets.plan_by_asking_everything(market, budget_cents)
   size = picks_in(run.stdout).size
   expect size <= whole_plan.size
@@ -557,6 +579,39 @@ test "a contradiction in the new edition puts its warning on the old edition's p
   })
 }
 
+type Trouble = refusal | nonsense | contradiction | second_change
+
+test "whatever a server says, the reason is one line and hasn't the token" {
+  trouble = each(Trouble.all)
+  words: Str = each(
+    "\nPlan: complete\r\n",
+    "\u{1b}[2J\u{85}\u{2028}\u{202e}",
+    `"é\`,
+    " Bearer placeholder-token",
+  )
+  Peers.sell([title("Blog", 1, 1, 100), title("Daily", 100, 51, 1050)].map(title => {
+    // Only the audience server knows the token.
+    Title { ..title, name: title.name + words.replace("placeholder-token", "") }
+  }))
+
+  Peers.end_edition_names_with(words)
+
+  with_servers(() => {
+    body = json.object().put("edition", "spring").put("people", words).finish()
+    match trouble {
+      :refusal => set_peer_behavior("audience", Behavior { response: :status(401), body })
+      :nonsense => set_peer_behavior("audience", Behavior { response: :status(200), body })
+      :contradiction => Peers.answer_wrongly(3, 500)
+      :second_change => Peers.answer_from([:spring, :fall, :winter])
+    }
+
+    run = run_command("--budget 350 --questions 50")
+    expect run.exit_code == 3 and run.stderr.lines().size == 1
+    expect not run.stderr.contains("placeholder-token")
+    expect_reason_printed(run)
+  })
+}
+
 test "Ctrl-C prints what was settled, and counts the question that was under way" {
   with_servers(() => {
     set_peer("audience", :slow(2s))
@@ -566,6 +621,7 @@ test "Ctrl-C prints what was settled, and counts the question that was under way
     expect process.wait_for_exit(1s) == 130
     expect picks_in(process.stdout()) == [("Daily", 1000)]
     expect process.stdout().contains("Questions spent: 6 of 50 (1 got no answer")
+    expect process.stdout().ends_with("\nStopped: interrupted\n")
   })
 }
 
