@@ -19,6 +19,7 @@
 8. I don't pay for a new question about an outlet that isn't free, if fewer questions are left than
    affordable outlets with no answer yet. That's the only time that my allowance is blamed while a
    question is left, and the numbers that I'm given are true.
+9. The report alone tells me whether the plan is complete, and if not, why.
 
 ## Other rules
 - SPEC.md's "saved" questions are those that weren't asked. Nothing is kept between runs, and the
@@ -44,5 +45,6 @@
   come from that edition, so one stray answer from another edition is two changes, and stops the run.
 - If the plan was started again and can't be finished, the one with more outlets is printed, or the
   newer in a tie. The report names its edition.
+- If an edition's name has the token in it, `***` is shown in the token's place.
 - Ctrl-C, SIGTERM and SIGHUP print the plan so far, and count a question that was under way as spent.
   The run then ends by that signal, even if the plan was completed just then.

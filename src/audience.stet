@@ -28,6 +28,14 @@ pub fn from_env(allowance: Count) -> Audience {
   Audience { api: web.from_env(url: "AUDIENCE_URL", bearer: "AUDIENCE_TOKEN"), allowance }
 }
 
+// The server knows the token, so any words of its own may have it. This is the only code that reads
+// the token, and it does so just to take it out.
+pub fn Audience.hide_token(self, words: Str) -> Text {
+  auth = @api.auth else return words
+  [(_, header)] = auth.any_secrets().headers else panic("a bearer token is one header")
+  words.replace(header.trim_prefix("Bearer "), "***")
+}
+
 data Question { outlets: [Name] }
 Question is Json
 

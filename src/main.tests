@@ -126,6 +126,7 @@ test "when the questions run out, it prints what was settled and doesn't guess t
       Cost: $100.00 of $1,000.00
       Survey edition: spring
       Questions spent: 6 of 6
+      Stopped: the questions ran out before the next outlet was settled
 
       """
     stderr = "who-else: the questions ran out before the next outlet was settled\n"
@@ -250,7 +251,8 @@ test "on any market, each printed number is right" (
     spent = Peers.charged - needed
     expect spent == due
     expect limited.exit_code == if allowance < needed { 1 } else { 0 }
-    expect limited.stdout.ends_with("Questions spent: {spent} of {allowance}\n")
+    expect limited.stdout.cut_text("Stopped: ").0
+      .ends_with("Questions spent: {spent} of {allowance}\n")
     expect_plan_printed(limited, market, budget_cents)
   })
 }
@@ -269,6 +271,7 @@ test "nothing is asked if the allowance can't settle the first outlet" {
       Reach: 0 people
       Cost: $0.00 of $350.00
       Questions spent: 0 of {allowance}
+      Stopped: {reason}
 
       """
     expect run == CommandResult { exit_code: 1, stdout, stderr: "who-else: {reason}\n" }
@@ -281,6 +284,7 @@ test "one question for each outlet settles the first" {
     expect run.exit_code == 1 and picks_in(run.stdout) == [("Daily", 1000)]
     expect run.stdout.contains("Questions spent: 5 of 5\n")
     expect run.stderr == "who-else: the questions ran out before the next outlet was settled\n"
+    expect_reason_printed(run)
   })
 }
 
@@ -299,6 +303,7 @@ test "a free outlet is still asked about, since one question can settle it" {
     expect run.exit_code == 1 and picks_in(run.stdout) == [("Flyer", 10)]
     expect run.stdout.contains("Questions spent: 1 of 5\n")
     expect run.stderr.ends_with("(needed: at least 5, left: 4)\n")
+    expect_reason_printed(run)
   })
 }
 
@@ -310,6 +315,7 @@ test "a new edition isn't asked about if the questions left can't settle an outl
     expect run.stdout.contains("Survey edition: spring\nStarted again")
     expect run.stdout.contains("Questions spent: 7 of 11\n")
     expect run.stderr.ends_with("(needed: at least 5, left: 4)\n")
+    expect_reason_printed(run)
   })
 }
 
@@ -370,6 +376,7 @@ test "at every allowance, no hopeless question is paid for and no outlet is lost
       expect Peers.questions == questions[..spent]
       expect run.exit_code == if reason is none { 0 } else { 1 }
       expect run.stderr == if reason is some(words) { "who-else: {words}\n" } else { "" }
+      expect_reason_printed(run)
 
       picks = picks_in(run.stdout)
       expect whole_plan.starts_with(picks) and settled[..allowance + 1].max() == picks.size
@@ -425,6 +432,7 @@ test "one stray answer from another edition is two changes" {
       Survey edition: fall
       Started again: the edition changed from spring to fall
       Questions spent: 5 of 50
+      Stopped: the edition changed from fall to spring, which is its second change in this run
 
       """
     stderr =
@@ -529,7 +537,8 @@ test "a server that's down costs no questions" {
   with_servers(() => {
     set_peer("audience", :down)
     run = run_command("--budget 60 --questions 3")
-    expect run.exit_code == 3 and run.stdout.ends_with("Questions spent: 0 of 3\n")
+    expect run.exit_code == 3 and run.stdout.contains("Questions spent: 0 of 3\nStopped: ")
+    expect_reason_printed(run)
   })
 }
 
@@ -576,6 +585,7 @@ test "a contradiction in the new edition puts its warning on the old edition's p
     expect run.exit_code == 3 and picks_in(run.stdout) == [("Daily", 1000), ("Garden", 300)]
     expect run.stdout.contains("Survey edition: spring\nStarted again")
     expect run.stderr.contains("don't rely on this plan")
+    expect_reason_printed(run)
   })
 }
 

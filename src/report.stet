@@ -1,5 +1,6 @@
 // The words and the table that the analyst reads.
 import printf
+import system
 import unicode
 import ./audience { Audience }
 import ./campaign { Ending, Outcome }
@@ -15,10 +16,21 @@ pub fn text(outcome: Outcome, budget: Dollars, audience: Audience) -> Text {
   report.add("Plan: {status}, {plan.additions.size.with_noun("outlet", "outlets")}\n")
   report.add("Reach: {plan.reach.with_noun("person", "people")}\n")
   report.add("Cost: {dollars(plan.cost)} of {dollars(budget)}\n")
-  if plan.edition is some(edition) { report.add("Survey edition: {printable(edition)}\n") }
-  if outcome.restart is some(change) { report.add("Started again: {edition_change(change)}\n") }
+  if plan.edition is some(edition) {
+    report.add("Survey edition: {edition_name(edition, audience)}\n")
+  }
 
-  report + "Questions spent: {questions_spent(audience)}\n"
+  if outcome.restart is some(change) {
+    report.add("Started again: {edition_change(change, audience)}\n")
+  }
+
+  report.add("Questions spent: {questions_spent(audience)}\n")
+  if problem(outcome.ending, audience) is some(reason) {
+    // It's escaped as it is on standard error, so that the two are the same single line.
+    report.add("Stopped: {system.unquoted_line(reason)}\n")
+  }
+
+  report
 }
 
 fn additions_table(additions: [Addition]) -> Text {
@@ -39,10 +51,14 @@ fn additions_table(additions: [Addition]) -> Text {
   unicode.format_table(rows, [:right, :left, :right, :right, :right, :right])
 }
 
-fn printable(name: Str) -> Text { printf.replace_control_chars(name) }
+// An edition's name is the only text of the audience server's that's ever shown.
+fn edition_name(name: Str, audience: Audience) -> Text {
+  printf.replace_control_chars(audience.hide_token(name))
+}
 
-fn edition_change(change: EditionChange) -> Text {
-  "the edition changed from {printable(change.from)} to {printable(change.to)}"
+fn edition_change(change: EditionChange, audience: Audience) -> Text {
+  (from, to) = (edition_name(change.from, audience), edition_name(change.to, audience))
+  "the edition changed from {from} to {to}"
 }
 
 fn dollars(amount: Usd) -> Text { "${amount.text().with_commas()}" }
@@ -60,7 +76,7 @@ fn questions_spent(audience: Audience) -> Text {
 }
 
 // Says why the plan is incomplete, or returns none if it isn't.
-pub fn problem(ending: Ending) -> Text? {
+pub fn problem(ending: Ending, audience: Audience) -> Text? {
   match ending {
     :complete => none
     :too_few_questions(needed, left) => "too few questions to settle the next outlet "
@@ -70,7 +86,7 @@ pub fn problem(ending: Ending) -> Text? {
     :unanswered(outlet, :server_failed(reason)) =>
       "the audience server gave no answer about {outlet}: {reason}"
     :rejected(:other_edition(change)) =>
-      "{edition_change(change)}, which is its second change in this run"
+      "{edition_change(change, audience)}, which is its second change in this run"
     :rejected(:reach_fell(outlet, from, to)) =>
       contradiction("adding {outlet} cut the reach from {from} to {to}")
     :rejected(:reach_with_outlet_fell(outlet, from, to)) =>

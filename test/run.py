@@ -52,7 +52,7 @@ def test_a_lost_reply_is_asked_for_again_before_the_run_gives_up():
     assert (result.returncode, charged) == (1, 2), (result, charged)
     assert result.stdout.startswith("Plan: INCOMPLETE, 0 outlets\n"), result
     assert "Questions spent: 2 of 5 (1 got no answer" in result.stdout, result
-    assert result.stderr.endswith("(needed: at least 4, left: 3)\n"), result
+    assert result.stdout.endswith("(needed: at least 4, left: 3)\n"), result
 
 
 def test_a_reply_that_breaks_off_is_counted_and_not_used():
@@ -91,7 +91,7 @@ def test_a_large_market():
 
     result, charged = plan(market, 1500, 4999)
     assert (result.returncode, charged) == (1, 0), (result, charged)
-    assert result.stderr.endswith("(needed: at least 5,000, left: 4,999)\n"), result
+    assert result.stdout.endswith("(needed: at least 5,000, left: 4,999)\n"), result
 
 
 test_a_dropped_connection_is_counted()
