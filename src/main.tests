@@ -153,6 +153,21 @@ test "a free outlet fits any budget, and its name can't add a line to the report
   })
 }
 
+test "a rate below 0.1 has two significant digits" {
+  Peers.sell([
+    title("Weekly", 1000, 1, 100),
+    title("Monthly", 1000, 101, 186),
+    title("Journal", 5000, 201, 220),
+    title("Gazette", 30_000, 301, 301),
+  ])
+  with_servers(() => {
+    run = run_command("--budget 40000 --questions 50")
+    expect run.exit_code == 0 and run.stdout.contains("Plan: complete, 4 outlets\n")
+    expect run.stdout.lines()[1..5].map(row => Text(row.words().list()[4]))
+      == ["0.10", "0.086", "0.0040", "0.000033"]
+  })
+}
+
 // Returns the name and gain in each row of a report's table.
 fn picks_in(report: Str) -> List<(Text, Int)> {
   report.lines().filter_map(line => {
