@@ -5,6 +5,7 @@ import server/scenarios {
   set_peer_behavior, start_command, wait,
 }
 import ./markets { Budget, Sketch, Title, newsstand, title }
+import ./rates { is_rate }
 
 // ## The fake servers
 
@@ -178,13 +179,6 @@ fn picks_in(report: Str) -> List<(Text, Int)> {
 }
 
 fn money(cents: Int) -> Text { "${(cents / 100).with_commas()}.{(cents % 100).zero_pad(2)}" }
-
-// A rate that's halfway between two hundredths may be printed as either.
-fn is_rate(printed: Str, people: Int, cents: Int) -> Bool {
-  if cents == 0 { return printed == "free" }
-  hundredths = printed.replace(",", "").replace(".", "").to_int() else return false
-  "${printed}" == money(hundredths) and 2 * (hundredths * cents - people * 100_00).abs() <= cents
-}
 
 // An incomplete report ends with the reason that's on standard error, and a complete one has none.
 fn expect_reason_printed(run: CommandResult) {
