@@ -30,6 +30,8 @@
 - An outlet that doesn't fit the money left is passed over, and cheaper ones can still be added.
 - An outlet that adds nobody is never added, even if it's free.
 - A free outlet that adds someone comes before any that costs money. Free ones tie with each other.
+- A rate below 0.1 people per dollar is shown to two significant digits, with a half rounded up and
+  no exponent, as in 0.0040. One that rounds up to 0.1 shows 0.10. Other rates have two decimal places.
 - Prices are fetched once for each run. The whole list is refused if it has a name twice, an empty
   name, a negative price or a fraction of a cent, or is over the HTTP client's 16 MB.
 - A question is tried up to four times, for 10 s each, after a lost reply, one that's shorter than

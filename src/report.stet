@@ -65,7 +65,24 @@ fn dollars(amount: Usd) -> Text { "${amount.text().with_commas()}" }
 
 fn people_per_dollar(addition: Addition) -> Text {
   price = addition.outlet.price
-  if price == 0 { "free" } else { (F64(addition.gain) / F64(price)).to_fixed(2).with_commas() }
+  if price == 0 { return "free" }
+  if i128(addition.gain) * 1000 < price.units { return rate_below_a_tenth(addition) }
+  (F64(addition.gain) / F64(price)).to_fixed(2).with_commas()
+}
+
+// Shows two significant digits. It works in whole numbers, so that a half always rounds up.
+fn rate_below_a_tenth(addition: Addition) -> Text {
+  cents = i128(addition.outlet.price.units)
+
+  // `scaled / cents` is the rate in units of its last place, which has two digits from 9.95 on.
+  var places = 0, scaled = i128(addition.gain) * 100
+  while scaled * 100 < cents * 995 {
+    places += 1
+    scaled *= 10
+  }
+
+  digits = scaled.div_round(cents, :half_up) else panic("a free outlet has no rate")
+  "0.{Int(digits).zero_pad(places)}"
 }
 
 fn questions_spent(audience: Audience) -> Text {
