@@ -166,7 +166,9 @@ fn attempt(outlets: [Outlet], budget: Dollars, edition: Name?, edit audience: Au
   // It only stops early at a question that was needed, and has every outlet that was settled by
   // then.
   claim match result.ending {
-    :complete | :too_few_questions(..) => Audience.ask never failed
+    :complete => Audience.ask never failed
+    :too_few_questions(..) => Audience.ask never failed
+      and every Audience.ask(_, names) returned _ { names.size - 1 <= result.plan.additions.size }
     :unanswered(outlet, reason) => any Audience.ask(_, names) failed failure {
       names == names_in(result.plan.additions) + [outlet] and failure == reason
     }
