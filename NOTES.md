@@ -1,10 +1,7 @@
 # Notes
 
 ## Open questions
-- **Should a run with too few questions go on, in case it's lucky?** We stop, since the price list
-  can't show that, so rule 7 leaves out two kinds of luck. An answer may be so large that no other
-  could beat it, as answers end at 2^63 - 1: that takes 8 billion people for a cent, with every rival
-  over $11.5 million. Or a new edition may come, in which a free outlet that added nobody adds someone.
+None.
 
 ## Rules that must always hold
 1. My plan never costs more than my budget.
@@ -12,18 +9,25 @@
 3. Each outlet in my plan is the one that I'd have picked by asking about all of them: the most new
    people per dollar that I can still afford, and the first by name in a tie.
 4. Every number in my plan comes from one edition of the survey.
-5. I don't pay to ask about an outlet that earlier answers or my budget have already ruled out.
+5. I don't pay to ask about an outlet that earlier answers or my budget have already ruled out. An
+   answer in my file counts for nothing until the run comes to its question.
 6. If the run stops early, I'm told so, and still get the outlets that were settled and the count of
    questions spent. No outlet is a guess.
-7. Stopping for too few questions never costs me an outlet that my allowance would have settled.
-8. I don't pay for a new question about an outlet that isn't free, if fewer questions are left than
-   affordable outlets with no answer yet. That's the only time that my allowance is blamed while a
-   question is left, and the numbers that I'm given are true.
+7. Stopping for too few questions never costs me an outlet that my allowance would have settled,
+   short of luck. The run stops, and doesn't hope for an answer so large that no other could beat
+   it, or for a new edition in which a free outlet that added nobody adds someone.
+8. Without a file of answers, I don't pay for a new question about an outlet that isn't free, if
+   fewer questions are left than affordable outlets with no answer yet. That's the only time that my
+   allowance is blamed while a question is left, and the numbers that I'm given are true.
 9. The report alone tells me whether the plan is complete, and if not, why.
+10. Apart from a run's first question, I never pay for one that my file answers in the plan's edition.
+11. While the server's answers are true, a file never changes a complete plan.
+12. However a run is stopped or killed, my file still works, and lacks at most the answer that was
+    under way.
 
 ## Other rules
-- SPEC.md's "saved" questions are those that weren't asked. Nothing is kept between runs, and the
-  allowance is for one run.
+- SPEC.md's "saved" questions are those that weren't asked. Only `--answers` keeps anything between
+  runs, and the allowance is for one run even then.
 - A question that gets no answer counts as spent, unless it never left this machine. That includes
   one that the server refused, as with a 429.
 - Names are compared by Unicode code point, so "Zine" comes before "eNews" in a tie.
@@ -43,10 +47,23 @@
   did, even by one person. So the audience server mustn't round its counts.
 - The plan is still printed after a contradiction, with the warning, whichever edition had it.
 - A new edition starts the plan again, once, with the questions that are left.
-- The answer that reveals a new edition is spent, and its count isn't used. Every later answer has to
-  come from that edition, so one stray answer from another edition is two changes, and stops the run.
+- The answer that reveals a new edition is spent, and its count is only used by way of the file.
+  Every later answer has to come from that edition, so one stray answer from another edition is two
+  changes, and stops the run.
 - If the plan was started again and can't be finished, the one with more outlets is printed, or the
   newer in a tie. The report names its edition.
-- If an edition's name has the token in it, `***` is shown in the token's place.
+- If an edition's name has the token in it, `***` is shown in the token's place. The file of
+  answers has the name as the server gave it.
 - Ctrl-C, SIGTERM and SIGHUP print the plan so far, and count a question that was under way as spent.
   The run then ends by that signal, even if the plan was completed just then.
+- A line of the file is an answer if it's a JSON object with just `edition`, `outlets` and `people`,
+  and names at least one outlet, and none twice. Blank lines count toward a line's number.
+- The file is opened before the prices are fetched, and has to be writable even with `--questions 0`.
+- A run's first answer is added to the file even if it's there already. So is one that shows a second
+  change of edition.
+- A bought answer that disagrees with the file or can't be written stops the run at once, so if it's
+  from a new edition, the plan isn't started again.
+- An answer that can't be written still settles its outlet, and the plan is INCOMPLETE even if that
+  was the last.
+- An answer from the file that turns out to be a contradiction counts as one from the file, and stays
+  there. It stops each run that comes to it, until the wrong line is taken out by hand.
