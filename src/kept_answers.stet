@@ -1,0 +1,74 @@
+// The answers that a file keeps, and the lines that they're written as. It touches no file.
+import json { Json }
+import ./outlets { Name }
+import ./planner { Answer, People }
+
+data Line { edition: Name, outlets: List<Name>, people: People }
+Line is Json { is_saved = true }
+
+// The outlets are sorted, since their order makes no difference to an answer.
+pub data Key { edition: Name, outlets: List<Name> }
+
+pub type KeptAnswers {
+  pub readonly counts: Map<Key, People> = Map(),
+  pub readonly last_edition: Name? = none,
+}
+
+pub type Flaw =
+  | not_an_answer(line_number: Int)
+  | two_counts(line_number: Int, earlier: People, later: People)
+
+pub fn line_for(outlets: [Name], answer: Answer) -> Text {
+  json.encode(Line { edition: answer.edition, outlets, people: answer.people }) + "\n"
+}
+
+// Returns the answers in a file, and the size that it has without a last line that was cut short.
+pub fn parse(contents: [u8]) -> (KeptAnswers, Size) {
+  last_line_at = (contents.find_last('\n') else -1) + 1
+  size = if is_cut_short(contents[last_line_at..]) { last_line_at } else { contents.size }
+
+  var kept = KeptAnswers {}, line_number = 0
+  for text in contents[..size].split('\n') {
+    line_number += 1
+    if text.trim().is_empty() { continue }
+
+    (key, people) = parse_line(text) else fail Flaw.not_an_answer(line_number)
+    kept.last_edition = key.edition
+    earlier = kept.counts.get_or_insert(key, people)
+    if earlier != people { fail Flaw.two_counts(line_number, earlier, people) }
+  }
+
+  (kept, size)
+}
+
+fn parse_line(text: [u8]) -> (Key, People)? {
+  Line { edition, outlets, people } = try decode(text)
+  names = outlets.sorted()
+  if names.is_empty() or any at in 1..names.size { names[at - 1] == names[at] } { return none }
+  (Key { edition, outlets: names }, people)
+}
+
+fn decode(text: [u8]) -> Line? {
+  json.decode_strict<Line>(text) catch _ { none }
+}
+
+// Wherever a line breaks off, even inside an escape, the rest of this one can finish it.
+const sample_line = `{"edition":"\u0061","outlets":["\u0061"],"people":0}`
+
+// Whether this is just the beginning of an answer. Anything else may be someone's own notes, which
+// mustn't be cut off.
+fn is_cut_short(text: [u8]) -> Bool {
+  whole_chars = text.trim_partial_char()
+  beginning = concat([whole_chars, if whole_chars.size < text.size { "é" } else { "" }])
+  any at in 1..sample_line.size { decode(concat([beginning, sample_line[at..]])) is not none }
+}
+
+// Returns how many people these outlets reach, if that's been kept for this edition.
+pub fn KeptAnswers.count_for(self, edition: Name, outlets: [Name]) -> People? {
+  @counts.get(Key { edition, outlets: outlets.sorted() })
+}
+
+pub fn KeptAnswers.add(edit self, outlets: [Name], answer: Answer) {
+  @counts[Key { edition: answer.edition, outlets: outlets.sorted() }] = answer.people
+  @last_edition = answer.edition
+}
