@@ -1,16 +1,22 @@
 // Puts the planner's questions to the audience server, until the plan is complete or can't go on.
+import io
+import ./answer_file { AnswerFile }
 import ./answers { has_answer, has_no_guess, is_worth_asking, outlets_unanswered, was_measured }
 import ./audience { Audience, Count, NoAnswer, questions_sent }
 import ./editions { all_from, changed_twice, editions_seen, all_but_last_from }
 import ./greedy { Person, Population, is_complete, is_greedy, names_in, reach_of }
 import ./outlets { Dollars, Name, Outlet, gain_sum, has_no_name_twice, price_of, times_bought }
-import ./planner { EditionChange, Plan, Planner, Rejection, is_measured, outlets_unmeasured }
+import ./planner {
+  EditionChange, People, Plan, Planner, Rejection, is_measured, outlets_unmeasured,
+}
 
 pub type Ending =
   | complete
   | too_few_questions(needed: Count, left: Count)
   | unanswered(outlet: Name, NoAnswer)
   | rejected(Rejection)
+  | differs_from_file(outlet: Name, edition: Name, kept: People, bought: People)
+  | not_kept(io.Error)
 
 // However the run ended, the plan has the outlets that were settled by then.
 pub data Outcome { plan: Plan, ending: Ending, restart: EditionChange? = none }
@@ -64,7 +70,12 @@ pub spec fn Outcome.is_right_for(
 
 // If the survey's edition changes, this starts again from nothing with the questions that are left.
 // It does that only once, so that a server that keeps switching can't use up the allowance.
-pub fn build(outlets: [Outlet], budget: Dollars, edit audience: Audience) -> Outcome {
+pub fn build(
+  outlets: [Outlet],
+  budget: Dollars,
+  edit audience: Audience,
+  edit file: AnswerFile?,
+) -> Outcome {
   proved require has_no_name_twice(outlets)
 
   // The plan fits the budget at the quoted prices, has no outlet twice, and has no number that
@@ -125,11 +136,11 @@ pub fn build(outlets: [Outlet], budget: Dollars, edit audience: Audience) -> Out
     result.plan.edition == change.to
   }
 
-  first = attempt(outlets, budget, none, edit audience)
+  first = attempt(outlets, budget, none, edit audience, edit file)
   :rejected(:other_edition(change)) = first.ending else return first
 
   // This is held to the new edition from its first answer, or a change there would go unseen.
-  second = attempt(outlets, budget, change.to, edit audience)
+  second = attempt(outlets, budget, change.to, edit audience, edit file)
 
   // Both plans have been paid for, so if neither is complete, keep the one that got further.
   keeps_second =
@@ -141,7 +152,13 @@ pub fn build(outlets: [Outlet], budget: Dollars, edit audience: Audience) -> Out
   }
 }
 
-fn attempt(outlets: [Outlet], budget: Dollars, edition: Name?, edit audience: Audience) -> Outcome {
+fn attempt(
+  outlets: [Outlet],
+  budget: Dollars,
+  edition: Name?,
+  edit audience: Audience,
+  edit file: AnswerFile?,
+) -> Outcome {
   proved require has_no_name_twice(outlets)
   claim is_sound(result.plan, outlets, budget)
   claim audience.spent == old audience.spent + questions_sent()
@@ -172,7 +189,9 @@ fn attempt(outlets: [Outlet], budget: Dollars, edition: Name?, edit audience: Au
     :unanswered(outlet, reason) => any Audience.ask(_, names) failed failure {
       names == names_in(result.plan.additions) + [outlet] and failure == reason
     }
-    :rejected(_) => last Audience.ask(_, names) returned _
+    :not_kept(_) => Audience.ask never failed
+      and every Audience.ask(_, names) returned _ { names.size - 1 <= result.plan.additions.size }
+    :rejected(_) | :differs_from_file(..) => last Audience.ask(_, names) returned _
       and names.size > 0
       and names[..names.size - 1] == names_in(result.plan.additions)
   }
@@ -208,6 +227,9 @@ fn attempt(outlets: [Outlet], budget: Dollars, edition: Name?, edit audience: Au
       and change.from != change.to
       and (edition is not none or editions_seen().size > 1)
     :rejected(_) => all_from(result.plan.edition, editions_seen())
+    :differs_from_file(..) | :not_kept(_) => any latest: Name {
+      all_but_last_from(result.plan.edition, latest, editions_seen())
+    }
   }
 
   var planner = Planner.new(outlets, budget, edition)
@@ -270,12 +292,30 @@ fn attempt(outlets: [Outlet], budget: Dollars, edition: Name?, edit audience: Au
       return Outcome { plan: planner.plan, ending: :too_few_questions(needed, left) }
     }
 
+    candidate = names[names.size - 1]
     answer = audience.ask(names) catch e {
-      candidate = names[names.size - 1]
       return Outcome { plan: planner.plan, ending: :unanswered(candidate, e) }
     }
 
-    planner.learn(answer) catch e { return Outcome { plan: planner.plan, ending: :rejected(e) } }
+    if file?.kept.count_for(answer.edition, names) is some(kept) and kept != answer.people {
+      return Outcome {
+        plan: Plan { ..planner.plan, edition: planner.plan.edition else answer.edition },
+        ending: :differs_from_file(candidate, answer.edition, kept, answer.people),
+      }
+    }
+
+    // An answer is only kept once it's known not to be a contradiction.
+    var rejection: Rejection? = none
+    planner.learn(answer) catch e { rejection = e }
+    if rejection is none | some(:other_edition(_)) and edit file is some(open_file) {
+      open_file.add(names, answer) catch e {
+        return Outcome { plan: planner.plan, ending: :not_kept(e) }
+      }
+    }
+
+    if rejection is some(reason) {
+      return Outcome { plan: planner.plan, ending: :rejected(reason) }
+    }
   }
 
   Outcome { plan: planner.plan, ending: :complete }

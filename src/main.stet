@@ -1,4 +1,4 @@
-// who-else --budget DOLLARS --questions N
+// who-else --budget DOLLARS --questions N [--answers FILE]
 //
 // PRICES_URL and AUDIENCE_URL say where the two servers are, and AUDIENCE_TOKEN is the account that
 // the questions are charged to.
@@ -7,9 +7,11 @@ import io
 import sockets
 import system
 import web
+import ./answer_file { AnswerFile }
 import ./audience
 import ./campaign
 import ./greedy { Population }
+import ./kept_answers
 import ./outlets
 import ./prices
 import ./report
@@ -19,9 +21,12 @@ import ./report
 data Options {
   budget: outlets.Dollars,    // the most that the plan may cost
   questions: audience.Count,  // the most questions to put to the audience server
+  answers: cli.File?,         // keep the answers in this file, and use those that it has
 }
 
-Options is cli.Cli { budget as "--budget DOLLARS", questions as "--questions N" }
+Options is cli.Cli {
+  budget as "--budget DOLLARS", questions as "--questions N", answers as "--answers FILE"
+}
 
 table Exit         | code: u8 {
   complete         | 0
@@ -86,11 +91,23 @@ fn run(options: Options) -> u8 {
 
   price_server = prices.from_env() catch e { return complain(:bad_setting, "{e}") }
   var meter = audience.from_env(options.questions) catch e { return complain(:bad_setting, "{e}") }
+  var file: AnswerFile? = none
+  if options.answers is some(name) {
+    file = answer_file.open(name.path()) catch e {
+      reason = match e {
+        io.Error(failure) => report.open_failure(failure)
+        kept_answers.Flaw(flaw) => report.file_flaw(name.text(), flaw)
+      }
+
+      return complain(:bad_setting, "can't use the file of answers, so nothing was asked: {reason}")
+    }
+  }
+
   for_sale = price_server.quote() catch e {
     return complain(:stopped, "can't get the prices, so nothing was asked: {e.operator_message()}")
   }
 
-  outcome = campaign.build(for_sale, options.budget, edit meter)
+  outcome = campaign.build(for_sale, options.budget, edit meter, edit file)
   as_cleanup(() => io.write_stdout(report.text(outcome, options.budget, meter))) catch e {
     return complain(:output_lost, "can't print the plan (questions spent: {meter.spent}): {e}")
   }

@@ -1,8 +1,8 @@
 // These tests run the real main against fakes of the two servers, on a simulated network and clock.
 import json { Json }
 import server/scenarios {
-  Behavior, CommandResult, FakeResponse, PeerRequest, Peers, peer_address, run_command, set_peer,
-  set_peer_behavior, start_command, wait,
+  Behavior, CommandResult, FakeResponse, PeerRequest, Peers, main_host, peer_address, read_file,
+  run_command, set_disk_fault, set_peer, set_peer_behavior, start_command, wait, write_file,
 }
 import ./markets { Budget, Sketch, Title, newsstand, title }
 import ./rates { is_rate }
@@ -18,7 +18,9 @@ shared type Servers {
   editions: List<Edition> = [:spring],   // for each question in turn, and the last for all the rest
   wrong_answers: Map<Int, Int> = Map(),  // by the question's number
   edition_suffix: Text = "",             // added to each edition's name
-  household: Int = 1,                    // how many people each reader stands for
+  edition_names: List<Text> = ["spring", "fall", "winter"],
+  held_back: Int = 0,  // the question whose answer takes 5 s
+  household: Int = 1,  // how many people each reader stands for
   charged: Int = 0,
   questions: List<List<Text>> = [],
 }
@@ -51,8 +53,11 @@ Servers is Peers {
     market = if edition is :spring { @market } else { @later_market }
     readers = markets.people_reached(market, asked.outlets)
     people = @wrong_answers.get(@charged) else (readers * @household)
-    name = "{edition.name}{@edition_suffix}"
-    FakeResponse { body: json.object().put("edition", name).put("people", people).finish() }
+    name = "{@edition_names[Int(edition)]}{@edition_suffix}"
+    FakeResponse {
+      body: json.object().put("edition", name).put("people", people).finish(),
+      delay_ms: if @charged == @held_back { 5000 } else { 0 },
+    }
   }
 }
 
@@ -78,6 +83,10 @@ fn Servers.change_edition_after(edit self, answers: Int) {
 }
 
 fn Servers.end_edition_names_with(edit self, take suffix: Text) { @edition_suffix = suffix }
+
+fn Servers.name_editions(edit self, take names: List<Text>) { @edition_names = names }
+
+fn Servers.hold_back(edit self, question: Int) { @held_back = question }
 
 fn Servers.answer_wrongly(edit self, question: Int, people: Int) {
   @wrong_answers[question] = people
@@ -689,5 +698,149 @@ test "with a flaky server, the allowance holds and no pick is wrong" (
     run = run_command("--budget 350 --questions {allowance}")
     expect not run.stdout.is_empty()
     expect_rules_kept(run, allowance)
+  })
+}
+
+// ## The file of answers
+
+const usual = "--answers kept --budget 350 --questions 20"
+
+// The answers that the sample market's plan takes.
+const full_file = `{"edition":"2026-fall","outlets":["Puzzle"],"people":20}`
+  + "\n"
+  + `{"edition":"2026-fall","outlets":["Garden"],"people":300}`
+  + "\n"
+  + `{"edition":"2026-fall","outlets":["Daily"],"people":1000}`
+  + "\n"
+  + `{"edition":"2026-fall","outlets":["Evening"],"people":950}`
+  + "\n"
+  + `{"edition":"2026-fall","outlets":["Motor"],"people":400}`
+  + "\n"
+  + `{"edition":"2026-fall","outlets":["Daily","Evening"],"people":1050}`
+  + "\n"
+  + `{"edition":"2026-fall","outlets":["Daily","Garden"],"people":1300}`
+  + "\n"
+  + `{"edition":"2026-fall","outlets":["Daily","Garden","Motor"],"people":1600}`
+  + "\n"
+  + `{"edition":"2026-fall","outlets":["Daily","Garden","Motor","Evening"],"people":1650}`
+  + "\n"
+
+fn first_answers(count: Int) -> Text { full_file.lines()[..count].map(line => "{line}\n").join("") }
+
+fn in_new_edition(answers: Str) -> Text { answers.replace("2026-fall", "2027-spring") }
+
+// Both editions have the sample market's counts.
+fn with_sample_market(scene: fn()) {
+  Peers.sell(newsstand())
+  Peers.name_editions(["2026-fall", "2027-spring", "2027-fall"])
+  with_servers(scene)
+}
+
+test "each answer is added to the file, which is created if it's missing" {
+  with_sample_market(() => {
+    expect run_command(usual).exit_code == 0 and read_file("kept") == full_file
+  })
+}
+
+test "a file that can't be used is named, and left as it was" {
+  other_count = `{"edition":"2026-fall","outlets":["Garden","Daily"],"people":1299}`
+  two_counts =
+    "line 10 has 1299 people, but an earlier one has 1300 for the same edition and outlets"
+  (contents, flaw): (Text, Text) = each(
+    ("call Daily about rates", "line 1 isn't an answer"),
+    ("{full_file}{other_count}\n", two_counts),
+    ("{full_file}{other_count}\n\{\"edi", two_counts),
+  )
+  with_sample_market(() => {
+    write_file("kept", contents)
+    stderr = "who-else: can't use the file of answers, so nothing was asked: kept: {flaw}\n"
+    expect run_command(usual) == CommandResult { exit_code: 2, stderr }
+    expect Peers.charged == 0 and read_file("kept") == contents
+  })
+}
+
+test "a file that can't be created or written is refused before anything is asked" {
+  path: Str = each("nowhere/kept", "folder", "denied")
+  with_sample_market(() => {
+    write_file("folder/kept", "")
+    write_file("denied", full_file)
+    main_host().edit_disk(disk => disk.denied = ["denied"])
+    run = run_command("--answers {path} --budget 350 --questions {each(20, 0)}")
+    expect run.exit_code == 2 and run.stdout.is_empty() and run.stderr.contains(path)
+    expect Peers.charged == 0 and read_file("nowhere/kept") is none
+  })
+}
+
+test "a last line with no line break is finished if it's whole, and dropped if it isn't" {
+  (cut, lines_kept) = each((1, 9), (2, 8))
+  with_sample_market(() => {
+    write_file("kept", full_file[..full_file.size - cut])
+    Peers.change_edition_after(0)
+    expect run_command(usual).exit_code == 0
+    expect read_file("kept") == first_answers(lines_kept) + in_new_edition(full_file)
+  })
+}
+
+test "an answer that disagrees with the file is a contradiction" {
+  Peers.answer_wrongly(1, 21)
+  with_sample_market(() => {
+    write_file("kept", full_file)
+    run = run_command(usual)
+    expect run.exit_code == 3 and run.stdout.starts_with("Plan: INCOMPLETE, 0 outlets\n")
+    expect run.stdout.ends_with(
+      "Questions spent: 1 of 20\n"
+        + "Stopped: the audience server's answers can't all be true, so don't rely on this plan: "
+        + "the reach with Puzzle in 2026-fall is 21, but the file of answers has 20\n"
+    )
+    expect read_file("kept") == full_file
+  })
+}
+
+test "so is one that reveals a new edition, and then the plan isn't started again" {
+  Peers.change_edition_after(6)
+  Peers.answer_wrongly(7, 1301)
+  with_sample_market(() => {
+    write_file("kept", in_new_edition(full_file))
+    run = run_command(usual)
+    expect run.exit_code == 3 and picks_in(run.stdout) == [("Daily", 1000)] and Peers.charged == 7
+    expect run.stdout.contains("edition: 2026-fall\n") and not run.stdout.contains("Started again")
+    expect run.stderr.ends_with("in 2027-spring is 1301, but the file of answers has 1300\n")
+    expect read_file("kept") == in_new_edition(full_file) + first_answers(6)
+  })
+}
+
+test "an answer that contradicts the run's earlier ones isn't kept" {
+  Peers.answer_wrongly(6, 900)
+  with_sample_market(() => {
+    expect run_command(usual).exit_code == 3 and read_file("kept") == first_answers(5)
+  })
+}
+
+test "answers that show a change of edition are kept, under the server's own names" {
+  Peers.answer_from([:spring, :fall, :winter])
+  Peers.end_edition_names_with(" placeholder-token")
+  with_servers(() => {
+    run = run_command(usual)
+    expect run.exit_code == 3 and run.stderr.contains("second change")
+    expect_reason_printed(run)
+    expect read_file("kept")?.lines().map(line => Text(line.cut(',').0))
+      == Edition.all.map(edition => "\{\"edition\":\"{edition.name} placeholder-token\"")
+  })
+}
+
+test "when an answer can't be written, nothing more is asked, and no outlet is lost" {
+  (written, picks) = each((0, 0), (4, 1), (8, 4))
+  with_sample_market(() => {
+    Peers.hold_back(written + 1)
+    process = start_command(usual)
+    wait(2s)
+    set_disk_fault(each(:full, :error))
+    expect process.wait_for_exit(1m) == 3 and Peers.charged == written + 1
+
+    run = CommandResult { stdout: process.stdout(), stderr: process.stderr() }
+    expect picks_in(run.stdout).size == picks and run.stdout.contains("Plan: INCOMPLETE")
+    expect run.stderr.starts_with("who-else: can't write to the file of answers: kept: ")
+    expect_reason_printed(run)
+    expect read_file("kept") == first_answers(written)
   })
 }

@@ -1,9 +1,11 @@
 // The words and the table that the analyst reads.
+import io
 import printf
 import system
 import unicode
 import ./audience { Audience }
 import ./campaign { Ending, Outcome }
+import ./kept_answers { Flaw }
 import ./outlets { Addition, Dollars, Usd }
 import ./planner { EditionChange }
 
@@ -110,6 +112,26 @@ pub fn problem(ending: Ending, audience: Audience) -> Text? {
       contradiction("the reach with {outlet} fell from {from} to {to} as the plan grew")
     :rejected(:gain_grew(outlet, from, to)) =>
       contradiction("the gain of {outlet} grew from {from} to {to}")
+    :differs_from_file(outlet, edition, kept, bought) => contradiction(
+      "the reach with {outlet} in {edition_name(edition, audience)} is {bought}, "
+        + "but the file of answers has {kept}"
+    )
+    :not_kept(failure) => "can't write to the file of answers: {failure.unquoted()}"
+  }
+}
+
+pub fn open_failure(failure: io.Error) -> Text {
+  if failure.reason is :busy { return "{failure.path}: another run is using it" }
+  failure.unquoted()
+}
+
+// No part of the line is shown, since its edition's name may have the token.
+pub fn file_flaw(path: Str, flaw: Flaw) -> Text {
+  match flaw {
+    :not_an_answer(line_number) => "{path}: line {line_number} isn't an answer"
+    :two_counts(line_number, earlier, later) =>
+      "{path}: line {line_number} has {later} people, but an earlier one has {earlier} "
+        + "for the same edition and outlets"
   }
 }
 

@@ -1,0 +1,30 @@
+// The file that keeps bought answers from one run to the next.
+import io
+import ./kept_answers { Flaw, KeptAnswers }
+import ./outlets { Name }
+import ./planner { Answer }
+
+// `log` holds the file's lock, which the system lets go of however the run ends.
+pub type AnswerFile { log: io.Appender, lacks_line_break: Bool, pub readonly kept: KeptAnswers }
+
+// Creates the file if it's missing. One that's there is only changed once every line has been read,
+// and then just to drop a last line that was cut short.
+pub fn open(path: Path) -> AnswerFile fails io.Error | Flaw {
+  var log = io.open_appender(path, wait: 0s)
+  contents = log.file.read_all()
+  (kept, size) = kept_answers.parse(contents)
+  if size < contents.size { log.cut_to(size) }
+  AnswerFile { log, lacks_line_break: size > 0 and contents[size - 1] != '\n', kept }
+}
+
+// The answer has been paid for, so it's written even after Ctrl-C.
+pub fn AnswerFile.add(edit self, outlets: [Name], answer: Answer) {
+  line_break = if @lacks_line_break { "\n" } else { "" }
+  as_cleanup(() => {
+    @log.add(concat([line_break, kept_answers.line_for(outlets, answer)]))
+    @log.sync()
+  })
+
+  @lacks_line_break = false
+  @kept.add(outlets, answer)
+}
