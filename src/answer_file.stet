@@ -4,8 +4,14 @@ import ./kept_answers { Flaw, KeptAnswers }
 import ./outlets { Name }
 import ./planner { Answer }
 
-// `log` holds the file's lock, which the system lets go of however the run ends.
-pub type AnswerFile { log: io.Appender, lacks_line_break: Bool, pub readonly kept: KeptAnswers }
+// `log` holds the file's lock, which the system lets go of however the run ends. `recalled`
+// counts the questions that the file has answered in this run.
+pub type AnswerFile {
+  log: io.Appender,
+  lacks_line_break: Bool,
+  pub readonly kept: KeptAnswers,
+  pub readonly recalled: Size = 0,
+}
 
 // Creates the file if it's missing. One that's there is only changed once every line has been read,
 // and then just to drop a last line that was cut short.
@@ -15,6 +21,12 @@ pub fn open(path: Path) -> AnswerFile fails io.Error | Flaw {
   (kept, size) = kept_answers.parse(contents)
   if size < contents.size { log.cut_to(size) }
   AnswerFile { log, lacks_line_break: size > 0 and contents[size - 1] != '\n', kept }
+}
+
+pub fn AnswerFile.recall(edit self, edition: Name, outlets: [Name]) -> Answer? {
+  people = try @kept.count_for(edition, outlets)
+  @recalled += 1
+  Answer { edition, people }
 }
 
 // The answer has been paid for, so it's written even after Ctrl-C.

@@ -9,6 +9,7 @@ import ./outlets { Dollars, Name, Outlet, gain_sum, has_no_name_twice, price_of,
 import ./planner {
   EditionChange, People, Plan, Planner, Rejection, is_measured, outlets_unmeasured,
 }
+import ./sources { Obtained, obtain }
 
 pub type Ending =
   | complete
@@ -287,13 +288,19 @@ fn attempt(
     prove outlets_unanswered(outlets, budget, so_far)
       == outlets_unmeasured(planner.measurements, outlets, budget - planner.plan.cost)
 
+    // With a file, no question is hopeless, since the next run can go on from its answer.
     (needed, left) = (planner.answers_awaited(), audience.allowance - audience.spent)
-    if left < needed {
+    if file is none and left < needed {
       return Outcome { plan: planner.plan, ending: :too_few_questions(needed, left) }
     }
 
     candidate = names[names.size - 1]
-    answer = audience.ask(names) catch e {
+    Obtained { answer, is_bought } = obtain(
+      edit audience,
+      edit file,
+      planner.plan.edition,
+      names,
+    ) catch e {
       return Outcome { plan: planner.plan, ending: :unanswered(candidate, e) }
     }
 
@@ -304,10 +311,10 @@ fn attempt(
       }
     }
 
-    // An answer is only kept once it's known not to be a contradiction.
+    // A bought answer is only kept once it's known not to be a contradiction.
     var rejection: Rejection? = none
     planner.learn(answer) catch e { rejection = e }
-    if rejection is none | some(:other_edition(_)) and edit file is some(open_file) {
+    if is_bought and rejection is none | some(:other_edition(_)) and edit file is some(open_file) {
       open_file.add(names, answer) catch e {
         return Outcome { plan: planner.plan, ending: :not_kept(e) }
       }

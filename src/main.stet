@@ -65,7 +65,7 @@ fn run(options: Options) -> u8 {
   }
 
   // The report is of that plan, and of the questions that were really sent.
-  claim before report.text(outcome, budget, meter) {
+  claim before report.text(outcome, budget, meter, _) {
     campaign.build returned outcome
       and budget == options.budget
       and meter.allowance == options.questions
@@ -108,7 +108,7 @@ fn run(options: Options) -> u8 {
   }
 
   outcome = campaign.build(for_sale, options.budget, edit meter, edit file)
-  as_cleanup(() => io.write_stdout(report.text(outcome, options.budget, meter))) catch e {
+  as_cleanup(() => io.write_stdout(report.text(outcome, options.budget, meter, file))) catch e {
     return complain(:output_lost, "can't print the plan (questions spent: {meter.spent}): {e}")
   }
 

@@ -736,9 +736,138 @@ fn with_sample_market(scene: fn()) {
   with_servers(scene)
 }
 
-test "each answer is added to the file, which is created if it's missing" {
+fn sample_report(from_file: Int, spent: Int, edition: Str = "2026-fall") -> Text {
+  """
+    #  Outlet     Price  New people  Per dollar  Total reach
+    1  Daily    $100.00       1,000       10.00        1,000
+    2  Garden    $50.00         300        6.00        1,300
+    3  Motor    $100.00         300        3.00        1,600
+    4  Evening  $100.00          50        0.50        1,650
+
+    Plan: complete, 4 outlets
+    Reach: 1,650 people
+    Cost: $350.00 of $350.00
+    Survey edition: {edition}
+    Answers from the file: {from_file}
+    Questions spent: {spent} of 20
+
+    """
+}
+
+const ran_out = "the questions ran out before the next outlet was settled"
+
+fn names_picked(run: CommandResult) -> Text { picks_in(run.stdout).map(pick => pick.0).join(" ") }
+
+test "each answer is added to a new file, and the next run only buys its first question" {
   with_sample_market(() => {
-    expect run_command(usual).exit_code == 0 and read_file("kept") == full_file
+    expect run_command(usual) == CommandResult { stdout: sample_report(0, 9) }
+    expect read_file("kept") == full_file
+
+    Peers.forget_questions()
+    expect run_command(usual) == CommandResult { stdout: sample_report(8, 1) }
+    expect Peers.questions == [["Puzzle"]] and read_file("kept") == full_file + first_answers(1)
+  })
+}
+
+test "with a file, runs that have too few questions go on from each other" {
+  command = "--answers kept --budget 350 --questions 4"
+  with_sample_market(() => {
+    for (picks, from_file) in [("", 0), ("Daily Garden", 3)] {
+      run = run_command(command)
+      expect run.exit_code == 1 and names_picked(run) == picks
+      expect run.stdout.ends_with(
+        "Answers from the file: {from_file}\nQuestions spent: 4 of 4\nStopped: {ran_out}\n"
+      )
+    }
+
+    expect run_command(command)
+      == CommandResult { stdout: sample_report(6, 3).replace("3 of 20", "3 of 4") }
+  })
+}
+
+test "the file is used even with no question left" {
+  with_sample_market(() => {
+    write_file("kept", full_file)
+    expect run_command("--answers kept --budget 350 --questions 1")
+      == CommandResult { stdout: sample_report(8, 1).replace("1 of 20", "1 of 1") }
+  })
+}
+
+test "another budget only buys the answers that differ" {
+  with_sample_market(() => {
+    write_file("kept", full_file)
+    run = run_command("--answers kept --budget 300 --questions 20")
+    expect run.exit_code == 0
+    expect picks_in(run.stdout)
+      == [("Daily", 1000), ("Garden", 300), ("Motor", 300), ("Puzzle", 10)]
+    expect run.stdout.ends_with("Answers from the file: 7\nQuestions spent: 2 of 20\n")
+  })
+}
+
+test "after a change of price, the answers serve in another order" {
+  with_sample_market(() => {
+    Peers.sell(newsstand().map(title => {
+      if title.name == "Garden" { Title { ..title, cents: 25_00 } } else { title }
+    }))
+
+    write_file("kept", full_file)
+    run = run_command("--answers kept --budget 325 --questions 20")
+    expect run.exit_code == 0 and names_picked(run) == "Garden Daily Motor Evening"
+    expect run.stdout.ends_with("Answers from the file: 7\nQuestions spent: 2 of 20\n")
+    expect Peers.questions == [["Garden"], ["Garden", "Daily", "Evening"]]
+  })
+}
+
+test "a file from an older edition answers nothing, and is no restart" {
+  Peers.change_edition_after(0)
+  with_sample_market(() => {
+    write_file("kept", full_file)
+    expect run_command(usual) == CommandResult { stdout: sample_report(0, 9, "2027-spring") }
+    expect read_file("kept") == full_file + in_new_edition(full_file)
+  })
+}
+
+test "the answer that reveals a new edition serves when the plan is started again" {
+  Peers.change_edition_after(6)
+  with_sample_market(() => {
+    restart = "Started again: the edition changed from 2026-fall to 2027-spring"
+    expect run_command(usual)
+      == CommandResult { stdout: sample_report(1, 15, "2027-spring\n{restart}") }
+  })
+}
+
+test "an answer from the file is checked for contradictions, once the run comes to it" {
+  contents = full_file.replace("1300", "1900")
+  with_sample_market(() => {
+    write_file("kept", contents)
+    expect run_command("--answers kept --budget 100 --questions 20").exit_code == 0
+
+    run = run_command(usual)
+    expect run.exit_code == 3 and names_picked(run) == "Daily"
+    expect run.stdout.contains("Answers from the file: 6\nQuestions spent: 1 of 20\n")
+    expect run.stderr.ends_with(
+      "don't rely on this plan: the gain of Garden grew from 300 to 900\n"
+    )
+    expect read_file("kept") == contents + first_answers(1) + first_answers(1)
+  })
+}
+
+test "a run keeps others out of its file until it's killed, and the next one goes on" {
+  Peers.hold_back(6)
+  with_sample_market(() => {
+    first = start_command(usual)
+    wait(2s)
+    stderr = "who-else: can't use the file of answers, so nothing was asked: "
+      + "kept: another run is using it\n"
+    expect run_command(usual) == CommandResult { exit_code: 2, stderr } and Peers.charged == 6
+
+    first.signal(:kill)
+    expect first.wait_for_exit(1s) == 137 and read_file("kept") == first_answers(5)
+
+    write_file("kept", first_answers(5) + `{"edition":"2026-fall","outl`)
+    expect run_command(usual) == CommandResult { stdout: sample_report(4, 5) }
+    expect read_file("kept")
+      == first_answers(5) + first_answers(1) + full_file.trim_prefix(first_answers(5))
   })
 }
 

@@ -3,13 +3,14 @@ import io
 import printf
 import system
 import unicode
+import ./answer_file { AnswerFile }
 import ./audience { Audience }
 import ./campaign { Ending, Outcome }
 import ./kept_answers { Flaw }
 import ./outlets { Addition, Dollars, Usd }
 import ./planner { EditionChange }
 
-pub fn text(outcome: Outcome, budget: Dollars, audience: Audience) -> Text {
+pub fn text(outcome: Outcome, budget: Dollars, audience: Audience, file: AnswerFile?) -> Text {
   plan = outcome.plan
   var report = ""
   if not plan.additions.is_empty() { report.add("{additions_table(plan.additions)}\n") }
@@ -26,6 +27,7 @@ pub fn text(outcome: Outcome, budget: Dollars, audience: Audience) -> Text {
     report.add("Started again: {edition_change(change, audience)}\n")
   }
 
+  if file?.recalled is some(count) { report.add("Answers from the file: {count.with_commas()}\n") }
   report.add("Questions spent: {questions_spent(audience)}\n")
   if problem(outcome.ending, audience) is some(reason) {
     // It's escaped as it is on standard error, so that the two are the same single line.
