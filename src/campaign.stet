@@ -137,7 +137,9 @@ pub fn build(
     result.plan.edition == change.to
   }
 
-  first = attempt(outlets, budget, none, edit audience, edit file)
+  // With no question to learn today's edition by, the file's latest is the best that's known.
+  edition = if audience.allowance == 0 { file?.kept.last_edition } else { none }
+  first = attempt(outlets, budget, edition, edit audience, edit file)
   :rejected(:other_edition(change)) = first.ending else return first
 
   // This is held to the new edition from its first answer, or a change there would go unseen.

@@ -793,6 +793,56 @@ test "the file is used even with no question left" {
   })
 }
 
+test "with no questions, the file alone gives as much of the plan as it can" {
+  with_sample_market(() => {
+    write_file("kept", full_file)
+    run = run_command("--answers kept --budget 300 --questions 0")
+    expect run.exit_code == 1 and names_picked(run) == "Daily Garden Motor"
+
+    ending = """
+      Plan: INCOMPLETE, 3 outlets
+      Reach: 1,600 people
+      Cost: $250.00 of $300.00
+      Survey edition: 2026-fall (not checked with the server)
+      Answers from the file: 8
+      Questions spent: 0 of 0
+      Stopped: {ran_out}
+
+      """
+    expect run.stdout.ends_with(ending)
+    expect Peers.charged == 0 and read_file("kept") == full_file
+  })
+}
+
+test "with no questions, the edition is that of the file's last whole answer" {
+  newer = in_new_edition(first_answers(1))
+  (last_line, edition, from_file): (Text, Text, Int) = each(
+    (newer, "2027-spring", 1),
+    (newer.trim(), "2027-spring", 1),
+    (newer[..40], "2026-fall", 9),
+    (newer + first_answers(1), "2026-fall", 9),
+  )
+  with_sample_market(() => {
+    write_file("kept", full_file + last_line)
+    run = run_command("--answers kept --budget 350 --questions 0")
+    expect run.exit_code == if from_file == 9 { 0 } else { 1 }
+    expect run.stdout.contains(
+      "edition: {edition} (not checked with the server)\nAnswers from the file: {from_file}\n"
+    )
+  })
+}
+
+test "with no questions and no answers, there's no edition" {
+  with_sample_market(() => {
+    run = run_command("--answers kept --budget 350 --questions 0")
+    expect run.exit_code == 1
+      and read_file("kept") == ""
+      and run.stdout.ends_with(
+        "of $350.00\nAnswers from the file: 0\nQuestions spent: 0 of 0\nStopped: {ran_out}\n"
+      )
+  })
+}
+
 test "another budget only buys the answers that differ" {
   with_sample_market(() => {
     write_file("kept", full_file)

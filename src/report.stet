@@ -20,7 +20,8 @@ pub fn text(outcome: Outcome, budget: Dollars, audience: Audience, file: AnswerF
   report.add("Reach: {plan.reach.with_noun("person", "people")}\n")
   report.add("Cost: {dollars(plan.cost)} of {dollars(budget)}\n")
   if plan.edition is some(edition) {
-    report.add("Survey edition: {edition_name(edition, audience)}\n")
+    caveat = if audience.allowance == 0 { " (not checked with the server)" } else { "" }
+    report.add("Survey edition: {edition_name(edition, audience)}{caveat}\n")
   }
 
   if outcome.restart is some(change) {
