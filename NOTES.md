@@ -58,6 +58,8 @@ None.
   The run then ends by that signal, even if the plan was completed just then.
 - A line of the file is an answer if it's a JSON object with just `edition`, `outlets` and `people`,
   and names at least one outlet, and none twice. Blank lines count toward a line's number.
+- A power cut may leave zeros in the last line, up to the end of the file or of a 512-byte sector.
+  For rule 12, that line counts as cut short where they begin.
 - The file is opened before the prices are fetched, and has to be writable even with `--questions 0`.
 - A run's first answer is added to the file even if it's there already. So is one that shows a second
   change of edition.

@@ -19,7 +19,11 @@ pub fn open(path: Path) -> AnswerFile fails io.Error | Flaw {
   var log = io.open_appender(path, wait: 0s)
   contents = log.file.read_all()
   (kept, size) = kept_answers.parse(contents)
-  if size < contents.size { log.cut_to(size) }
+  if size < contents.size {
+    log.cut_to(size)
+    log.sync()  // Or a power cut could mix the old end with the next line.
+  }
+
   AnswerFile { log, lacks_line_break: size > 0 and contents[size - 1] != '\n', kept }
 }
 

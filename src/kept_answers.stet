@@ -24,8 +24,9 @@ pub fn line_for(outlets: [Name], answer: Answer) -> Text {
 
 // Returns the answers in a file, and the size that it has without a last line that was cut short.
 pub fn parse(contents: [u8]) -> (KeptAnswers, Size) {
-  last_line_at = (contents.find_last('\n') else -1) + 1
-  size = if is_cut_short(contents[last_line_at..]) { last_line_at } else { contents.size }
+  written = contents[..size_before_hole(contents)]
+  last_line_at = (written.find_last('\n') else -1) + 1
+  size = if is_cut_short(written[last_line_at..]) { last_line_at } else { written.size }
 
   var kept = KeptAnswers {}, line_number = 0
   for text in contents[..size].split('\n') {
@@ -39,6 +40,22 @@ pub fn parse(contents: [u8]) -> (KeptAnswers, Size) {
   }
 
   (kept, size)
+}
+
+const sector_size = 512
+
+// A power cut may leave zeros in the line that was being written, up to the end of the file or of a
+// sector. That line was cut short where they begin.
+fn size_before_hole(contents: [u8]) -> Size {
+  start = contents.find(0) else return contents.size
+  rest = contents[start..]
+  end = start + (rest.find_where(byte => byte != 0) else rest.size)
+  is_in_last_line = not rest[..rest.size - 1].has('\n')
+  if is_in_last_line and (end == contents.size or end % sector_size == 0) {
+    start
+  } else {
+    contents.size
+  }
 }
 
 fn parse_line(text: [u8]) -> (Key, People)? {

@@ -53,6 +53,21 @@ test "two counts for the same outlets are refused at the later line" {
   expect parse("{pair}\n{pair}\n{other}{each("", "\n")}") fails :two_counts(3, 1300, 1299)
 }
 
+test "a last line that a power cut has left zeros in is dropped" {
+  lines = "{pair}\n".repeat(8)
+  last_at = lines.size - pair.size - 1
+  (start, end) = each((last_at, lines.size), (last_at, 512), (512, lines.size))
+  torn = concat([lines[..start], List.filled(end - start, u8(0)), lines[end..]])
+  expect parse(torn).1 == last_at
+}
+
+test "other zeros are no answer" {
+  expect parse("\u{0}\u{1}") fails :not_an_answer(1)
+  expect parse("notes\u{0}") fails :not_an_answer(1)
+  expect parse("{pair}\n\u{0}\n") fails :not_an_answer(2)
+  expect parse("{"\u{0}".repeat(512)}\n{pair}\n") fails :not_an_answer(1)
+}
+
 fn expect_any_cut_to_read(outlets: [Name], answer: Answer) {
   line = line_for(outlets, answer)
   for cut in 0..=line.size {

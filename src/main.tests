@@ -4,6 +4,7 @@ import server/scenarios {
   Behavior, CommandResult, FakeResponse, PeerRequest, Peers, main_host, peer_address, read_file,
   run_command, set_disk_fault, set_peer, set_peer_behavior, start_command, wait, write_file,
 }
+import tasks
 import ./markets { Budget, Sketch, Title, newsstand, title }
 import ./rates { is_rate }
 
@@ -1021,5 +1022,140 @@ test "when an answer can't be written, nothing more is asked, and no outlet is l
     expect run.stderr.starts_with("who-else: can't write to the file of answers: kept: ")
     expect_reason_printed(run)
     expect read_file("kept") == first_answers(written)
+  })
+}
+
+// The server starts the run in one of two editions, and changes to the other after some answers.
+data Rerun { budget: Budget, allowance: Allowance, starts_in_fall: Bool, change_after: ChangeAfter }
+type Reruns = List<Rerun> where it.size <= 4
+
+data Bought { edition: Edition, names: List<Text> }
+
+// What the ticket says that a run with a file does. `due` has, for each edition, the questions of a
+// run with no file and no limit, and `editions` is as it is for the fake.
+data Forecast { edition: Edition?, bought: List<Bought>, from_file: Int, is_complete: Bool }
+
+fn forecast(
+  file: [Bought],
+  due: [List<List<Text>>],
+  editions: [Edition],
+  allowance: Int,
+) -> Forecast {
+  var edition = if allowance == 0 { file.last()?.edition } else { none }
+  var bought = List<Bought>(), from_file = 0, at = 0
+  while due[Int(edition else editions[0])].get(at) is some(names) {
+    at += 1
+    if (file + bought).any(
+      kept => kept.edition == edition and Set.of(kept.names) == Set.of(names)
+    ) {
+      from_file += 1
+      continue
+    }
+
+    if bought.size == allowance {
+      return Forecast { edition, bought, from_file, is_complete: false }
+    }
+
+    today = editions[min(bought.size, editions.size - 1)]
+    bought.push(Bought { edition: today, names })
+    if edition is not none and edition != today { at = 0 }
+    edition = today
+  }
+
+  Forecast { edition, bought, from_file, is_complete: true }
+}
+
+fn Servers.count_other_readers_in_fall(edit self) {
+  for edit title in @later_market { title.readers = title.readers.map(reader => reader * 3 % 7) }
+}
+
+test "over any runs, only what the file lacks is bought, and each plan is as it is with no file" (
+  sketches: Sketches,
+  reruns: Reruns,
+) {
+  Peers.sell(markets.market_of(sketches))
+  Peers.count_other_readers_in_fall()
+  market_in = [Peers.market, Peers.later_market]
+
+  with_servers(() => {
+    var file = List<Bought>()
+    for rerun in reruns {
+      options = "--budget 0.{rerun.budget.zero_pad(2)} --questions"
+      due = [Edition.spring, Edition.fall].map(edition => {
+        Peers.answer_from([edition])
+        Peers.forget_questions()
+        expect run_command("{options} 1000").exit_code == 0
+        Peers.questions
+      })
+
+      first = if rerun.starts_in_fall { 1 } else { 0 }
+      editions = List.filled(rerun.change_after, Edition.all[first]) + [Edition.all[1 - first]]
+      expected = forecast(file, due, editions, rerun.allowance)
+      Peers.answer_from(editions)
+      Peers.forget_questions()
+      run = run_command("--answers kept {options} {rerun.allowance}")
+
+      expect Peers.questions == expected.bought.map(answer => answer.names)
+      expect run.exit_code == if expected.is_complete { 0 } else { 1 }
+      expect run.stdout.contains(
+        "Answers from the file: {expected.from_file}\nQuestions spent: {expected.bought.size} of "
+      )
+
+      shown = if run.stdout.contains("Survey edition: fall") {
+        Edition.fall
+      } else {
+        Edition.spring
+      }
+
+      if expected.is_complete { expect shown == (expected.edition else :spring) }
+      expect_plan_printed(run, market_in[Int(shown)], rerun.budget)
+
+      file += expected.bought
+      expect read_file("kept")
+        == file
+          .map(answer => {
+            people = markets.people_reached(market_in[Int(answer.edition)], answer.names)
+            line = json.object().put("edition", answer.edition.name).put("outlets", answer.names)
+            line.put("people", people).finish() + "\n"
+          })
+          .join("")
+    }
+  })
+}
+
+test "however a run is stopped, the file works, and lacks at most the answer under way" {
+  with_sample_market(() => {
+    _ = simulate(() => run_command(usual))
+    wait(1m)  // A question may still be on its way.
+
+    // A whole last line is used even with no line break, and a power cut may leave zeros in it.
+    contents = (read_file("kept") else "").cut('\u{0}').0
+    kept = contents.count("}")
+    expect full_file.starts_with(contents) and kept >= Set.of(Peers.questions).size - 1
+
+    from_file = max(kept - 1, 0)
+    expect run_command(usual) == CommandResult { stdout: sample_report(from_file, 9 - from_file) }
+  })
+}
+
+test "a power cut that leaves zeros for an answer loses just that one" {
+  with_sample_market(() => {
+    _ = simulate(
+      replay: "crash(Disk.sync_yielding, 3), torn_power_loss(crash, 1)",
+      () => run_command(usual),
+    )
+    expect read_file("kept") == first_answers(1) + "\u{0}".repeat(58)
+    expect run_command(usual) == CommandResult { stdout: sample_report(0, 9) }
+    expect read_file("kept") == first_answers(1) + full_file
+  })
+}
+
+test "runs that start together never buy the same answer, apart from their first" {
+  with_sample_market(() => {
+    runs = simulate(only: [], () => tasks.map_index(3, _ => run_command(usual)))
+    finished = runs.count(run => run.exit_code == 0)
+    refused = runs.count(run => run.exit_code == 2 and run.stderr.contains("another run"))
+    expect finished >= 1 and finished + refused == 3 and Peers.charged == 8 + finished
+    expect read_file("kept") == full_file + first_answers(1).repeat(finished - 1)
   })
 }
