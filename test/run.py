@@ -1,15 +1,22 @@
 #!/usr/bin/env python3
 # Tests the built program, $PROGRAM, over real sockets and on a large market.
+import json
 import os
+import pathlib
 import random
+import signal
 import subprocess
+import tempfile
+import time
 from fractions import Fraction
 
 import servers
 
 
-def plan(market, budget, questions, stdout=subprocess.PIPE, **faults):
-    command = [os.environ["PROGRAM"], "--budget", str(budget), "--questions", str(questions)]
+def plan(market, budget, questions, stdout=subprocess.PIPE, answers=None, launcher=(), **faults):
+    command = [*launcher, os.environ["PROGRAM"], "--budget", str(budget), "--questions", str(questions)]
+    if answers:
+        command += ["--answers", str(answers)]
     return servers.run(command, market, stdout=stdout, stderr=subprocess.PIPE, timeout=120, **faults)
 
 
@@ -94,9 +101,66 @@ def test_a_large_market():
     assert result.stdout.endswith("(needed: at least 5,000, left: 4,999)\n"), result
 
 
+def test_a_file_is_locked_until_its_run_is_killed(folder):
+    file, pid_file, second = folder / "killed", folder / "pid", []
+
+    def interfere(question):
+        if question == 6:
+            second.extend(plan(servers.SAMPLE, 350, 20, answers=file))
+            os.kill(int(pid_file.read_text()), signal.SIGKILL)
+
+    launcher = ["sh", "-c", 'echo $$ > "$0"; exec "$@"', pid_file]
+    first, _ = plan(servers.SAMPLE, 350, 20, answers=file, launcher=launcher, before_reply=interfere, hang_up_on=[6])
+    assert (second[0].returncode, second[0].stdout, second[1]) == (2, "", 0), second
+    assert f"{file}: another run is using it" in second[0].stderr, second
+    assert first.returncode == -signal.SIGKILL and file.read_text().count("\n") == 5, first
+
+    file.write_text(file.read_text() + '{"edition":"2026-fall","outl')
+    result, charged = plan(servers.SAMPLE, 350, 20, answers=file)
+    assert (result.returncode, charged) == (0, 5) and "Answers from the file: 4\n" in result.stdout, result
+    assert len([json.loads(line) for line in file.read_text().splitlines()]) == 10
+
+
+def test_what_is_no_file_is_refused(folder):
+    os.mkfifo(folder / "pipe")
+    for path in [folder / "nowhere" / "answers", folder, folder / "pipe", "/dev/null"]:
+        result, charged = plan(servers.SAMPLE, 350, 20, answers=path)
+        assert (result.returncode, result.stdout, charged) == (2, "", 0) and str(path) in result.stderr, result
+    assert not (folder / "nowhere").exists()
+
+
+def test_a_write_that_stops_partway_leaves_whole_lines(folder):
+    # The limit is one block of 512 bytes, which the ninth line would pass.
+    file, launcher = folder / "limited", ["sh", "-c", 'ulimit -f 1; exec "$@"', "sh"]
+    result, charged = plan(servers.SAMPLE, 350, 20, answers=file, launcher=launcher)
+    assert (result.returncode, charged) == (3, 9) and "Plan: INCOMPLETE, 4 outlets" in result.stdout, (result, charged)
+    assert f"Stopped: can't write to the file of answers: {file}" in result.stdout, result
+    assert file.read_text().count("\n") == 8 and file.read_text().endswith("}\n")
+
+
+def test_a_large_file(folder):
+    file, rng, names = folder / "large", random.Random(1), [f"outlet-{number}" for number in range(5000)]
+    with open(file, "w") as out:
+        for number in range(100_000):
+            outlets = rng.sample(names, number % 40) + [f"last-{number}"]
+            print(json.dumps({"edition": "2026-fall", "outlets": outlets, "people": number}), file=out)
+
+    for from_file in [0, 8]:
+        start = time.monotonic()
+        result, charged = plan(servers.SAMPLE, 350, 20, answers=file)
+        seconds = time.monotonic() - start
+        assert (result.returncode, charged) == (0, 9 - from_file) and seconds < 10, (result, charged, seconds)
+    print(f"a run with a file of 100,000 answers took {seconds:.1f} s")
+
+
 test_a_dropped_connection_is_counted()
 test_a_lost_reply_is_asked_for_again_before_the_run_gives_up()
 test_a_reply_that_breaks_off_is_counted_and_not_used()
 test_broken_json_with_no_stated_length_stops_the_run()
 test_lost_output_still_tells_the_questions_spent()
 test_a_large_market()
+with tempfile.TemporaryDirectory() as temporary:
+    test_a_file_is_locked_until_its_run_is_killed(pathlib.Path(temporary))
+    test_what_is_no_file_is_refused(pathlib.Path(temporary))
+    test_a_write_that_stops_partway_leaves_whole_lines(pathlib.Path(temporary))
+    test_a_large_file(pathlib.Path(temporary))

@@ -29,12 +29,12 @@ SAMPLE = {
 }
 
 
-def run(command, market, hang_up_on=(), cut_short_on=(), states_length=True, **options):
+def run(command, market, hang_up_on=(), cut_short_on=(), states_length=True, before_reply=None, **options):
     """Runs the command against the market, and returns its result and the questions charged for.
 
     The questions whose numbers are in `hang_up_on` are charged for, but get no reply. Those in
     `cut_short_on` get a 200 whose body breaks off. Without `states_length`, a reply ends when its
-    connection closes.
+    connection closes. `before_reply` is called with each question's number.
     """
     charged = 0
 
@@ -49,6 +49,8 @@ def run(command, market, hang_up_on=(), cut_short_on=(), states_length=True, **o
             nonlocal charged
             question = json.loads(self.rfile.read(int(self.headers["Content-Length"])))
             charged += 1
+            if before_reply:
+                before_reply(charged)
             if charged in hang_up_on:
                 self.close_connection = True
                 return
