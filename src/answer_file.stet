@@ -35,6 +35,20 @@ pub fn AnswerFile.recall(edit self, edition: Name, outlets: [Name]) -> Answer? {
 
 // The answer has been paid for, so it's written even after Ctrl-C.
 pub fn AnswerFile.add(edit self, outlets: [Name], answer: Answer) {
+  // Two counts for the same edition and outlets would make the next run refuse the file.
+  proved require (@kept.count_for(answer.edition, outlets) else answer.people) == answer.people
+  claim every key, people in (old self).kept.counts { @kept.counts.get(key) == people }
+
+  // It only succeeds once the answer's line is on the disk, and then this run can use it too.
+  claim before io.Appender.add(_, data) {
+    last kept_answers.line_for(outlets, answer) returned line and data.ends_with(line)
+  }
+
+  claim before io.Appender.sync(_) { io.Appender.add returned _ }
+  claim if succeeds {
+    io.Appender.sync returned _ and @kept.count_for(answer.edition, outlets) == answer.people
+  }
+
   line_break = if @lacks_line_break { "\n" } else { "" }
   as_cleanup(() => {
     @log.add(concat([line_break, kept_answers.line_for(outlets, answer)]))

@@ -1,15 +1,15 @@
-// What the audience server's answers so far have shown, for the claims. None of it supposes that
-// they're true, or knows of the planner's queue.
-import ./audience { Audience }
+// What the answers so far have shown, for the claims, whether they were bought or came from the
+// file. None of it supposes that they're true, or knows of the planner's queue.
 import ./greedy { beats, names_in }
 import ./outlets { Addition, Gain, Name, Outlet, Usd, gain_sum, price_of, times_bought }
+import ./sources { obtain }
 
 // Whether an answer from this edition showed that the outlet adds `gain` people to the plan.
 pub spec fn was_measured(edition: Name?, plan: [Addition], outlet: Outlet, gain: Int) -> Bool {
-  any Audience.ask(_, names) returned answer {
-    edition == answer.edition
+  any obtain(_, _, _, names) returned got {
+    edition == got.answer.edition
       and names == names_in(plan) + [outlet.name]
-      and answer.people == gain_sum(plan) + gain
+      and got.answer.people == gain_sum(plan) + gain
   }
 }
 
@@ -51,11 +51,11 @@ pub spec fn is_worth_asking(
     and times_bought(plan, outlet.name) == 0
     and not adds_at_most(edition, plan, outlet, 0)
     and not is_outdone(edition, for_sale, plan, outlet)
-    and every Audience.ask(_, names) returned _ { names != names_in(plan) + [outlet.name] }
+    and every obtain(_, _, _, names) returned _ { names != names_in(plan) + [outlet.name] }
 }
 
 pub spec fn has_answer(outlet: Outlet) -> Bool {
-  any Audience.ask(_, names) returned _ { names.last() == outlet.name }
+  any obtain(_, _, _, names) returned _ { names.last() == outlet.name }
 }
 
 // How many of the outlets that could be bought after the plan have no answer yet.

@@ -7,7 +7,7 @@ import ./editions { all_from, changed_twice, editions_seen, all_but_last_from }
 import ./greedy { Person, Population, is_complete, is_greedy, names_in, reach_of }
 import ./outlets { Dollars, Name, Outlet, gain_sum, has_no_name_twice, price_of, times_bought }
 import ./planner {
-  EditionChange, People, Plan, Planner, Rejection, is_measured, outlets_unmeasured,
+  Answer, EditionChange, People, Plan, Planner, Rejection, is_measured, outlets_unmeasured,
 }
 import ./sources { Obtained, obtain }
 
@@ -25,13 +25,29 @@ pub data Outcome { plan: Plan, ending: Ending, restart: EditionChange? = none }
 // Whether every answer so far from this edition is true of these people. Answers from any other
 // edition may say anything.
 pub spec fn edition_describes(edition: Name?, people: [Person]) -> Bool {
-  every Audience.ask(_, names) returned answer {
-    if edition == answer.edition { answer.people == reach_of(people, names) }
+  every obtain(_, _, _, names) returned got {
+    if edition == got.answer.edition { got.answer.people == reach_of(people, names) }
   }
 }
 
 spec fn answers_conflict(edition: Name?) -> Bool {
   every people: Population { not edition_describes(edition, people) }
+}
+
+spec fn is_stopped_by_file(ending: Ending) -> Bool {
+  ending is :differs_from_file(..) | :not_kept(_)
+}
+
+spec fn is_contradiction(ending: Ending) -> Bool {
+  ending is :differs_from_file(..)
+    | :rejected(:reach_fell(..) | :reach_with_outlet_fell(..) | :gain_grew(..))
+}
+
+spec fn bought_answers_were_kept() -> Bool {
+  after obtain(_, _, _, names) returned got {
+    not got.is_bought
+      or any AnswerFile.add(_, added, answer) returned _ { added == names and answer == got.answer }
+  }
 }
 
 // What holds of a plan even if the answers were wrong.
@@ -44,8 +60,15 @@ pub spec fn is_sound(plan: Plan, for_sale: [Outlet], budget: Dollars) -> Bool {
 }
 
 // Whether these are the names of a plan so far, and then of an outlet that could still come next.
-// Unless it's free, the questions left must also cover every outlet that has no answer yet.
-spec fn is_needed(names: [Name], for_sale: [Outlet], budget: Dollars, questions_left: Int) -> Bool {
+// Unless it's free or there's a file, the questions left must also cover every outlet that has no
+// answer yet.
+spec fn is_needed(
+  names: [Name],
+  for_sale: [Outlet],
+  budget: Dollars,
+  questions_left: Int,
+  has_file: Bool,
+) -> Bool {
   any plan: Plan {
     all_from(plan.edition, editions_seen())
       and is_sound(plan, for_sale, budget)
@@ -53,6 +76,7 @@ spec fn is_needed(names: [Name], for_sale: [Outlet], budget: Dollars, questions_
         names == names_in(plan.additions) + [outlet.name]
           and is_worth_asking(plan.edition, for_sale, budget, plan.additions, outlet)
           and (outlet.price == 0
+            or has_file
             or outlets_unanswered(for_sale, budget, plan.additions) <= questions_left)
       }
   }
@@ -97,17 +121,18 @@ pub fn build(
   // An edition's answers are never called a contradiction if they could all be true.
   claim if result.ending
       is :rejected(:reach_fell(..) | :reach_with_outlet_fell(..) | :gain_grew(..)) {
-    last Audience.ask returned answer and answers_conflict(answer.edition)
+    last obtain returned got and answers_conflict(got.answer.edition)
   }
 
   // No question is wasted, as `attempt` claims. Only a new edition makes it start afresh.
-  claim never uses Audience.ask except [attempt]
-  claim before attempt(for_sale, limit, _, _) { for_sale == outlets and limit == budget }
+  claim never uses Audience.ask except [obtain]
+  claim never uses obtain except [attempt]
+  claim before attempt(for_sale, limit, _, _, _) { for_sale == outlets and limit == budget }
   claim attempt.calls.size == if result.restart is none { 1 } else { 2 }
 
   // It ends as its last attempt did. If that's early, it keeps the most outlets that it can.
   claim last attempt returned latest and result.ending == latest.ending
-  claim result.ending is :complete or every attempt(_, _, _, _) returned tried {
+  claim result.ending is :complete or every attempt(_, _, _, _, _) returned tried {
     tried.plan.additions.size <= result.plan.additions.size
   }
 
@@ -118,16 +143,23 @@ pub fn build(
 
   // It may say that too few are left, with their true number. `attempt` says what `needed` is.
   claim if result.ending is :too_few_questions(needed, left) {
-    left == audience.allowance - audience.spent and left < needed
+    left == audience.allowance - audience.spent and left < needed and old file is none
   }
 
-  // A second change of edition stops the run at once, and a first one doesn't.
-  claim before Audience.ask(_, _) { not changed_twice(editions_seen()) }
-  claim (result.ending is :rejected(:other_edition(_))) == changed_twice(editions_seen())
+  // A second change of edition stops the run at once, and a first one doesn't. But the file can
+  // stop it at any answer, and that's then the reason.
+  claim before obtain(_, _, _, _) { not changed_twice(editions_seen()) }
+  claim is_stopped_by_file(result.ending)
+    or (result.ending is :rejected(:other_edition(_))) == changed_twice(editions_seen())
 
-  // A restart is reported if the answers came from more than one edition, and only then.
+  // A restart is reported if the answers came from more than one edition, and only then. There's
+  // none if the file stops the run at the answer that revealed the new edition.
   claim match result.restart {
-    none => every seen in editions_seen() { seen is none or seen == result.plan.edition }
+    none => every at, seen in editions_seen() {
+      seen is none
+        or seen == result.plan.edition
+        or (is_stopped_by_file(result.ending) and at == editions_seen().size - 1)
+    }
     some(change) => editions_seen().has(change.from)
       and editions_seen().has(change.to)
       and change.from != change.to
@@ -137,9 +169,36 @@ pub fn build(
     result.plan.edition == change.to
   }
 
+  // The file only stops a run with a write that failed, or another count for the last answer.
+  claim (result.ending is :not_kept(_)) == (AnswerFile.add failed _)
+  claim if result.ending is :differs_from_file(_, edition, kept, bought) {
+    last obtain(_, _, _, names) returned got
+      and got.answer == Answer { edition, people: bought }
+      and file?.kept.count_for(edition, names) == kept
+      and kept != bought
+  }
+
+  // The first question is bought, if any may be. After that, the file is searched for an answer
+  // from the latest edition, and `obtain` only buys one that isn't there.
+  claim before obtain(_, searched, known, _) {
+    (searched is none) == (old file is none)
+      and (last obtain returned got and known == got.answer.edition
+        or (obtain never called
+          and known
+            == if old audience.allowance == 0 { (old file)?.kept.last_edition } else { none }))
+  }
+
+  // Each bought answer is in the file before anything more is asked, and when the run ends, unless
+  // it was a contradiction or couldn't be written.
+  claim before obtain(_, _, _, _) { old file is none or bought_answers_were_kept() }
+  claim old file is none
+    or is_contradiction(result.ending)
+    or result.ending is :not_kept(_)
+    or bought_answers_were_kept()
+
   // With no question to learn today's edition by, the file's latest is the best that's known.
-  edition = if audience.allowance == 0 { file?.kept.last_edition } else { none }
-  first = attempt(outlets, budget, edition, edit audience, edit file)
+  assumed = if audience.allowance == 0 { file?.kept.last_edition } else { none }
+  first = attempt(outlets, budget, assumed, edit audience, edit file)
   :rejected(:other_edition(change)) = first.ending else return first
 
   // This is held to the new edition from its first answer, or a change there would go unseen.
@@ -174,27 +233,27 @@ fn attempt(
 
   claim if result.ending
       is :rejected(:reach_fell(..) | :reach_with_outlet_fell(..) | :gain_grew(..)) {
-    last Audience.ask returned answer and answers_conflict(answer.edition)
+    last obtain returned got and answers_conflict(got.answer.edition)
   }
 
   // Nothing is asked about an outlet that the budget or this attempt's answers have ruled out, or
   // with too few questions left to settle one.
-  claim before Audience.ask(meter, names) {
-    is_needed(names, outlets, budget, meter.allowance - meter.spent)
+  claim before obtain(meter, _, _, names) {
+    is_needed(names, outlets, budget, meter.allowance - meter.spent, old file is not none)
   }
 
   // It only stops early at a question that was needed, and has every outlet that was settled by
   // then.
   claim match result.ending {
-    :complete => Audience.ask never failed
-    :too_few_questions(..) => Audience.ask never failed
-      and every Audience.ask(_, names) returned _ { names.size - 1 <= result.plan.additions.size }
-    :unanswered(outlet, reason) => any Audience.ask(_, names) failed failure {
+    :complete => obtain never failed
+    :too_few_questions(..) => obtain never failed
+      and every obtain(_, _, _, names) returned _ { names.size - 1 <= result.plan.additions.size }
+    :unanswered(outlet, reason) => any obtain(_, _, _, names) failed failure {
       names == names_in(result.plan.additions) + [outlet] and failure == reason
     }
-    :not_kept(_) => Audience.ask never failed
-      and every Audience.ask(_, names) returned _ { names.size - 1 <= result.plan.additions.size }
-    :rejected(_) | :differs_from_file(..) => last Audience.ask(_, names) returned _
+    :not_kept(_) => obtain never failed
+      and every obtain(_, _, _, names) returned _ { names.size - 1 <= result.plan.additions.size }
+    :rejected(_) | :differs_from_file(..) => last obtain(_, _, _, names) returned _
       and names.size > 0
       and names[..names.size - 1] == names_in(result.plan.additions)
   }
@@ -208,6 +267,7 @@ fn attempt(
   claim if result.ending is :too_few_questions(needed, left) {
     left == audience.allowance - audience.spent
       and left < needed
+      and old file is none
       and needed == outlets_unanswered(outlets, budget, result.plan.additions)
       and every people: Population {
         if edition_describes(result.plan.edition, people) {
@@ -218,7 +278,7 @@ fn attempt(
 
   // It ends at the first answer that's from another edition than the plan's.
   claim result.restart is none and (edition is none or result.plan.edition == edition)
-  claim before Audience.ask(_, _) {
+  claim before obtain(_, _, _, _) {
     all_from(edition else editions_seen().first() else none, editions_seen())
   }
 
@@ -235,9 +295,38 @@ fn attempt(
     }
   }
 
+  // Only a bought answer can be from another edition.
+  claim if result.ending is :rejected(:other_edition(change)) {
+    audience.allowance > 0 and last obtain returned got and got.answer.edition == change.to
+  }
+
+  // It uses the file as `build` claims.
+  claim (file is none) == (old file is none)
+  claim (result.ending is :not_kept(_)) == (AnswerFile.add failed _)
+  claim if result.ending is :differs_from_file(_, its_edition, kept, bought) {
+    last obtain(_, _, _, names) returned got
+      and got.answer == Answer { edition: its_edition, people: bought }
+      and file?.kept.count_for(its_edition, names) == kept
+      and kept != bought
+  }
+
+  claim before obtain(_, searched, known, _) {
+    (searched is none) == (old file is none)
+      and (last obtain returned got and known == got.answer.edition
+        or (obtain never called and known == edition))
+  }
+
+  claim before obtain(_, _, _, _) { old file is none or bought_answers_were_kept() }
+  claim old file is none
+    or is_contradiction(result.ending)
+    or result.ending is :not_kept(_)
+    or bought_answers_were_kept()
+
   var planner = Planner.new(outlets, budget, edition)
   while planner.question() is some(names) {
     invariant audience.spent == old audience.spent + questions_sent()
+    invariant (file is none) == (old file is none)
+    invariant old file is none or bought_answers_were_kept()
 
     invariant all_from(planner.plan.edition, editions_seen())
     invariant planner.plan.edition == edition or (edition is none and editions_seen().size > 0)
@@ -248,10 +337,10 @@ fn attempt(
     invariant not planner.has_settled_leader()
 
     // The planner has a measurement for each answer, so what it can't rule out, the answers can't.
-    invariant every Audience.ask(_, asked) returned answer {
+    invariant every obtain(_, _, _, asked) returned got {
       any measurement in planner.measurements {
         asked == names_in(measurement.plan) + [measurement.outlet.name]
-          and answer.people == gain_sum(measurement.plan) + measurement.gain
+          and got.answer.people == gain_sum(measurement.plan) + measurement.gain
       }
     }
 

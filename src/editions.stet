@@ -1,9 +1,9 @@
-// What the audience server's answers so far say of the survey's edition, for the claims.
-import ./audience { Audience }
+// What the answers so far say of the survey's edition, for the claims.
 import ./outlets { Name }
+import ./sources { obtain }
 
 // The edition of the answer to each question so far, or none for a question that got no answer.
-pub spec fn editions_seen() -> [Name?] { Audience.ask.calls.map(call => call.result?.edition) }
+pub spec fn editions_seen() -> [Name?] { obtain.calls.map(call => call.result?.answer.edition) }
 
 spec fn changes_at(editions: [Name?], at: Int) -> Bool {
   0 < at < editions.size and editions[at] is not none and editions[at] != editions[at - 1]

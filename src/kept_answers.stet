@@ -85,6 +85,11 @@ pub fn KeptAnswers.count_for(self, edition: Name, outlets: [Name]) -> People? {
   @counts.get(Key { edition, outlets: outlets.sorted() })
 }
 
+pub proof fn order_is_ignored(kept: KeptAnswers, edition: Name, a: List<Name>, b: List<Name>) {
+  require is_permutation(a, b)
+  claim kept.count_for(edition, a) == kept.count_for(edition, b)
+}
+
 pub fn KeptAnswers.add(edit self, outlets: [Name], answer: Answer) {
   @counts[Key { edition: answer.edition, outlets: outlets.sorted() }] = answer.people
   @last_edition = answer.edition

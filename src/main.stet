@@ -57,11 +57,12 @@ fn run(options: Options) -> u8 {
   // There's one plan, which is built for this budget and allowance from the prices that were
   // quoted.
   claim prices.Prices.quote.calls.size <= 1 and campaign.build.calls.size <= 1
-  claim before campaign.build(for_sale, budget, meter) {
+  claim before campaign.build(for_sale, budget, meter, file) {
     prices.Prices.quote returned for_sale
       and budget == options.budget
       and meter.allowance == options.questions
       and meter.spent == 0
+      and (file is none) == (options.answers is none)
   }
 
   // The report is of that plan, and of the questions that were really sent.
@@ -87,7 +88,7 @@ fn run(options: Options) -> u8 {
   // It exits with 0 just when a complete plan was printed.
   claim (result == 0)
     == (io.write_stdout returned _
-      and any campaign.build(_, _, _) returned outcome { outcome.ending is :complete })
+      and any campaign.build(_, _, _, _) returned outcome { outcome.ending is :complete })
 
   price_server = prices.from_env() catch e { return complain(:bad_setting, "{e}") }
   var meter = audience.from_env(options.questions) catch e { return complain(:bad_setting, "{e}") }
