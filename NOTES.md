@@ -1,13 +1,17 @@
 # Notes
 
 ## Open questions
-None.
+- **What if the booked outlets cost more than the budget?** The plan has to begin with all of them
+  (rule 13), but mustn't cost more than the budget (rule 1). Rule 1 is kept: the run is refused as it
+  is for a wrong name, and the message names the first outlet that doesn't fit. So `--budget` has to
+  cover the booked outlets too, at today's prices. Would you rather have a plan that's over budget?
 
 ## Rules that must always hold
 1. My plan never costs more than my budget.
 2. I'm never charged for more questions than I allowed, even when replies are lost.
-3. Each outlet in my plan is the one that I'd have picked by asking about all of them: the most new
-   people per dollar that I can still afford, and the first by name in a tie.
+3. Each outlet after the booked ones is the one that I'd have picked by asking about all of them,
+   given those before it: the most new people per dollar that I can still afford, and the first by
+   name in a tie.
 4. Every number in my plan comes from one edition of the survey.
 5. I don't pay to ask about an outlet that earlier answers or my budget have already ruled out. An
    answer in my file counts for nothing until the run comes to its question.
@@ -16,14 +20,16 @@ None.
 7. Stopping for too few questions never costs me an outlet that my allowance would have settled,
    short of luck. The run stops, and doesn't hope for an answer so large that no other could beat
    it, or for a new edition in which a free outlet that added nobody adds someone.
-8. Without a file of answers, I don't pay for a new question about an outlet that isn't free, if
-   fewer questions are left than affordable outlets with no answer yet. That's the only time that my
-   allowance is blamed while a question is left, and the numbers that I'm given are true.
+8. Without a file of answers, I don't pay for a new question about an outlet that isn't free or
+   booked, if fewer questions are left than affordable outlets with no answer yet. That's the only
+   time that my allowance is blamed while a question is left, and the numbers that I'm given are true.
 9. The report alone tells me whether the plan is complete, and if not, why.
 10. Apart from a run's first question, I never pay for one that my file answers in the plan's edition.
 11. While the server's answers are true, a file never changes a complete plan.
 12. However a run is stopped or killed, my file still works, and lacks at most the answer that was
     under way.
+13. A complete plan begins with every outlet that I booked, in my order. An incomplete one has no
+    other outlet until it has all of those.
 
 ## Other rules
 - SPEC.md's "saved" questions are those that weren't asked. Only `--answers` keeps anything between
@@ -32,8 +38,13 @@ None.
   one that the server refused, as with a 429.
 - Names are compared by Unicode code point, so "Zine" comes before "eNews" in a tie.
 - An outlet that doesn't fit the money left is passed over, and cheaper ones can still be added.
-- An outlet that adds nobody is never added, even if it's free.
-- A free outlet that adds someone comes before any that costs money. Free ones tie with each other.
+- An outlet that adds nobody is never added, even if it's free, unless it's booked. Then its rate is
+  `0.00`, or `free` if it costs nothing.
+- After the booked outlets, a free one that adds someone comes before any that costs money. Free ones
+  tie with each other.
+- A name that's booked twice is refused before the file is opened or the prices are fetched. One that
+  isn't on the price list is reported ahead of a budget that's too small.
+- A booked outlet that has no answer yet has no row, and isn't in the `Cost` line.
 - A rate below 0.1 people per dollar is shown to two significant digits, with a half rounded up and
   no exponent, as in 0.0040. One that rounds up to 0.1 shows 0.10. Other rates have two decimal places.
 - Prices are fetched once for each run. The whole list is refused if it has a name twice, an empty
@@ -46,7 +57,8 @@ None.
 - An answer stops the run if a gain grew, or if some outlets reach fewer people than a part of them
   did, even by one person. So the audience server mustn't round its counts.
 - The plan is still printed after a contradiction, with the warning, whichever edition had it.
-- A new edition starts the plan again, once, with the questions that are left.
+- A new edition starts the plan again, once, with the questions that are left. The booked outlets
+  need new answers too.
 - The answer that reveals a new edition is spent, and its count is only used by way of the file.
   Every later answer has to come from that edition, so one stray answer from another edition is two
   changes, and stops the run.
