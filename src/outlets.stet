@@ -8,10 +8,9 @@ pub type Name = Text where not it.is_empty(), "can't be empty"
 pub data Outlet { name: Name, price: Dollars }
 pub Outlet is Json
 
-// An outlet that adds nobody is never bought, so it needs no rank.
-pub type Gain = Int where it >= 1
+pub type Gain = Int where it >= 0
 
-// An outlet, and the number of people that it adds to a plan.
+// An outlet, and the number of people that it adds to a plan. Only a booked one may add nobody.
 pub data Addition { outlet: Outlet, gain: Gain }
 
 pub spec fn price_of(plan: [Addition]) -> Usd { plan.sum(addition => addition.outlet.price) }

@@ -2,6 +2,7 @@
 
 pub fn is_rate(printed: Str, people: Int, cents: Int) -> Bool {
   if cents == 0 { return printed == "free" }
+  if people == 0 { return printed == "0.00" }
   digits = printed.replace(",", "").replace(".", "").to_int() else return false
   if i128(people) * 1000 < cents { return is_small_rate(printed, digits, people, cents) }
 

@@ -71,7 +71,7 @@ fn dollars(amount: Usd) -> Text { "${amount.text().with_commas()}" }
 fn people_per_dollar(addition: Addition) -> Text {
   price = addition.outlet.price
   if price == 0 { return "free" }
-  if i128(addition.gain) * 1000 < price.units { return rate_below_a_tenth(addition) }
+  if 0 < i128(addition.gain) * 1000 < price.units { return rate_below_a_tenth(addition) }
   (F64(addition.gain) / F64(price)).to_fixed(2).with_commas()
 }
 

@@ -6,6 +6,9 @@ fn rate(gain: Gain, cents: Int) -> Text {
 }
 
 test rate {
+  0, 30_00                                => "0.00"
+  0, Int.max_value()                      => "0.00"
+  0, 0                                    => "free"
   1234, 1_00                              => "1,234.00"
   104, 1000_00                            => "0.10"
   995, 10_000_00                          => "0.10"
@@ -19,7 +22,7 @@ test rate {
   Int.max_value(), Int.max_value()        => "100.00"
 }
 
-type Readers = Int where 1 <= it <= 9999
+type Readers = Int where 0 <= it <= 9999
 
 test "a rate of any size is printed to the right place" (gain: Readers, price: u16) {
   for zeros in 0..=14 {
