@@ -322,7 +322,7 @@ fn attempt(
     or result.ending is :not_kept(_)
     or bought_answers_were_kept()
 
-  var planner = Planner.new(outlets, budget, edition)
+  var planner = Planner.new(outlets, [], budget, edition)
   while planner.question() is some(names) {
     invariant audience.spent == old audience.spent + questions_sent()
     invariant (file is none) == (old file is none)

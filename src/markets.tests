@@ -1,4 +1,4 @@
-// Made-up markets for tests, and a slow way to plan for one that's written from SPEC.md alone.
+// Made-up markets for tests, and a slow way to plan for one that's written from the owner's words.
 import ./outlets { Outlet, Usd }
 
 // An outlet, its price, and an id for each person who sees it.
@@ -23,6 +23,7 @@ pub fn newsstand() -> List<Title> {
 // These ranges are small, so that ties, overlaps, free outlets and exact fits are common.
 pub type Cents = Int where 0 <= it <= 4
 pub type Budget = Int where 0 <= it <= 16
+pub type Choices = List<u8> where it.size <= 3
 pub data Sketch { letter: u8, cents: Cents, reader_bits: u8 }
 
 pub fn market_of(sketches: [Sketch]) -> List<Title> {
@@ -40,6 +41,24 @@ pub fn outlets_of(market: [Title]) -> List<Outlet> {
   market.map(title => Outlet { name: title.name, price: Usd.units(title.cents) })
 }
 
+pub fn titles_named(market: [Title], names: [Text]) -> List<Title> {
+  names.map(name => market.first_where(title => title.name == name) else panic("it's for sale"))
+}
+
+// Books the outlet that each choice lands on, unless it's booked already or wouldn't fit.
+pub fn booking_of(market: [Title], choices: [u8], budget_cents: Int) -> List<Text> {
+  var names = List<Text>(), cents_left = budget_cents
+  if market.is_empty() { return names }
+  for choice in choices {
+    title = market[Int(choice) % market.size]
+    if names.has(title.name) or title.cents > cents_left { continue }
+    names.push(title.name)
+    cents_left -= title.cents
+  }
+
+  names
+}
+
 pub fn people_reached(market: [Title], names: [Text]) -> Int {
   var people = Set<Int>()
   for title in market {
@@ -49,9 +68,20 @@ pub fn people_reached(market: [Title], names: [Text]) -> Int {
   people.size
 }
 
-// Measures every affordable outlet before each pick, and returns each pick's name and gain.
-pub fn plan_by_asking_everything(market: [Title], budget_cents: Int) -> List<(Text, Int)> {
+// Begins with the booked outlets, and then measures every affordable outlet before each pick.
+// Returns the name and gain of each outlet in the plan.
+pub fn plan_by_asking_everything(
+  market: [Title],
+  budget_cents: Int,
+  booked: [Text] = [],
+) -> List<(Text, Int)> {
   var picks = List<(Text, Int)>(), cents_left = budget_cents
+  for at, title in titles_named(market, booked) {
+    gain = people_reached(market, booked[..at + 1]) - people_reached(market, booked[..at])
+    picks.push((title.name, gain))
+    cents_left -= title.cents
+  }
+
   loop {
     names = picks.map(pick => pick.0)
     var best: (Title, Int)? = none, best_rate = 0.0

@@ -1,5 +1,7 @@
 // Decides which question to ask next, and which outlet to add. It calls no server.
 //
+// The booked outlets come first, and one answer settles each. The others are candidates.
+//
 // An outlet's gain can only shrink as the plan grows, so its last known gain is a ceiling on its
 // gain now. The candidates are ranked by those ceilings, and only the leader is ever asked about.
 // Once the leader's ceiling is its gain on the current plan, no other outlet can beat it.
@@ -33,11 +35,13 @@ type Candidate { ceiling: Addition, measured_at: Size?, least_reach: People }
 // An answer that was used, which showed that `outlet` adds `gain` people to `plan`.
 pub data Measurement { plan: List<Addition>, outlet: Outlet, gain: People }
 
-// `queue` has the outlets that are affordable and may still add someone, and `unmeasured_count`
-// says how many of those have had no answer, so that they needn't be counted for each question.
+// `queue` has the outlets that are affordable after the booked ones and may still add someone, and
+// `unmeasured_count` says how many of those have had no answer, so that they needn't be counted for
+// each question.
 pub type Planner {
   pub readonly budget: Dollars,
   pub readonly for_sale: ProofOnly<List<Outlet>>,
+  pub readonly booked: List<Outlet>,
   pub readonly plan: Plan,
   pub readonly measurements: ProofOnly<List<Measurement>> = proof_only([]),
   queue: Heap<Candidate>,
@@ -85,24 +89,42 @@ fn unmeasured(outlet: Outlet) -> Candidate {
 }
 
 // With no `edition`, the first answer decides which one the plan is by.
-pub fn Planner.new(outlets: [Outlet], budget: Dollars, edition: Name? = none) -> Planner {
+pub fn Planner.new(
+  outlets: [Outlet],
+  booked: [Outlet],
+  budget: Dollars,
+  edition: Name? = none,
+) -> Planner {
   proved require has_no_name_twice(outlets)
   claim result.measurements.is_empty() and not result.has_settled_leader()
   claim result.budget == budget and result.for_sale == outlets and result.plan.edition == edition
   claim every people: Population { result.agrees_with(people) }
 
-  candidates = outlets.filter(outlet => outlet.price <= budget).map(unmeasured)
+  booked_names = Set.of(booked.map(outlet => outlet.name))
+  money_left = budget - booked.sum(outlet => outlet.price)
+  candidates = outlets
+    .filter(outlet => outlet.price <= money_left and not booked_names.has(outlet.name))
+    .map(unmeasured)
   Planner {
     budget,
     for_sale: proof_only(outlets),
+    booked,
     plan: Plan { edition },
     unmeasured_count: candidates.size,
     queue: Heap.of(candidates, leads),
   }
 }
 
+fn Planner.is_booking(self) -> Bool { @plan.additions.size < @booked.size }
+
+// Returns the outlet to ask about next, with what's known of it.
+fn Planner.next_up(self) -> Candidate? {
+  if @is_booking() { return unmeasured(@booked[@plan.additions.size]) }
+  @queue.peek()
+}
+
 // Returns the outlets whose combined audience is needed next, which are the plan's and then one
-// candidate. Returns none if the plan is complete.
+// more. Returns none if the plan is complete.
 pub fn Planner.question(self) -> List<Name>? {
   claim (result is none) == (@queue.size == 0)
   claim if result is some(names) {
@@ -111,14 +133,14 @@ pub fn Planner.question(self) -> List<Name>? {
 
   claim if result is not none and not @has_settled_leader() { @leader_could_win() }
 
-  leader = try @queue.peek()
+  leader = try @next_up()
   var names = @plan.additions.map(addition => addition.outlet.name)
   names.push(leader.ceiling.outlet.name)
   names
 }
 
-// Returns how many outlets need a first answer before the next one can be settled. A free outlet
-// waits for none of them, since it beats them whatever they reach.
+// Returns how many outlets need a first answer before the next one can be settled. A booked or free
+// outlet waits for none of them, since it comes first whatever they reach.
 pub fn Planner.answers_awaited(self) -> Size {
   claim result
     == if @queue.size == 0 or @leader().price == 0 {
@@ -136,7 +158,7 @@ pub fn Planner.answers_awaited(self) -> Size {
   proof leads_is_an_order(@queue.items())
   proof unmeasured_counts_agree(@measurements, @for_sale, @budget - @plan.cost, @queue.items())
   leader = @queue.peek() else return 0
-  if leader.ceiling.outlet.price == 0 { 0 } else { @unmeasured_count }
+  if @is_booking() or leader.ceiling.outlet.price == 0 { 0 } else { @unmeasured_count }
 }
 
 // Takes the answer to `question()`, and adds an outlet to the plan if that settles one.
@@ -170,7 +192,7 @@ pub fn Planner.learn(edit self, answer: Answer) {
     }
   }
 
-  leader = @queue.peek() else panic("a complete plan has no question to answer")
+  leader = @next_up() else panic("a complete plan has no question to answer")
   outlet = leader.ceiling.outlet
   if @plan.edition is some(edition) and edition != answer.edition {
     fail Rejection.other_edition(EditionChange { from: edition, to: answer.edition })
@@ -190,8 +212,26 @@ pub fn Planner.learn(edit self, answer: Answer) {
   }
 
   @plan.edition = answer.edition
-  @set_leaders_gain(gain)
-  @add_leader_if_settled()
+  if @is_booking() {
+    @add_booked(gain)
+  } else {
+    @set_leaders_gain(gain)
+    @add_leader_if_settled()
+  }
+}
+
+fn Plan.add(edit self, take addition: Addition) {
+  @cost += addition.outlet.price
+  @reach += addition.gain
+  @additions.push(addition)
+}
+
+fn Planner.add_booked(edit self, gain: People) {
+  require @is_booking() and @plan.edition is not none
+
+  outlet = @booked[@plan.additions.size]
+  @measurements = proof_only(@measurements + [Measurement { plan: @plan.additions, outlet, gain }])
+  @plan.add(Addition { outlet, gain })
 }
 
 fn Planner.set_leaders_gain(edit self, gain: People) {
@@ -261,9 +301,7 @@ fn Planner.add_leader_if_settled(edit self) {
   spec earlier = @plan.additions
   addition = leader.ceiling
   @queue.pop(leads)
-  @plan.cost += addition.outlet.price
-  @plan.reach += addition.gain
-  @plan.additions.push(addition)
+  @plan.add(addition)
 
   spec rest = @queue.items()
   prove every name: Name {

@@ -1,11 +1,16 @@
 import random
-import ./markets { Budget, Sketch, Title, newsstand, title }
+import ./markets { Budget, Choices, Sketch, Title, newsstand, title }
 import ./outlets { Usd }
 
 data Session { plan: Plan, questions: List<Text> }
 
-fn plan_for(market: [Title], budget: Dollars) -> Session {
-  var planner = Planner.new(markets.outlets_of(market), budget), questions = List<Text>()
+fn planner_for(market: [Title], budget: Dollars, booked: [Text] = []) -> Planner {
+  booked_outlets = markets.outlets_of(markets.titles_named(market, booked))
+  Planner.new(markets.outlets_of(market), booked_outlets, budget)
+}
+
+fn plan_for(market: [Title], budget: Dollars, booked: [Text] = []) -> Session {
+  var planner = planner_for(market, budget, booked), questions = List<Text>()
   while planner.question() is some(names) {
     questions.push(names.join("+"))
     planner.learn(Answer { edition: "spring", people: markets.people_reached(market, names) })
@@ -18,10 +23,15 @@ fn Session.picks(self) -> List<(Text, Int)> {
   @plan.additions.map(addition => (Text(addition.outlet.name), Int(addition.gain)))
 }
 
-test "the picks are those of asking about everything" (sketches: List<Sketch>, cents: Budget) {
+test "the picks are those of asking about everything" (
+  sketches: List<Sketch>,
+  cents: Budget,
+  choices: Choices,
+) {
   market = markets.market_of(sketches)
-  session = plan_for(market, Usd.units(cents))
-  expect session.picks() == markets.plan_by_asking_everything(market, cents)
+  booked = markets.booking_of(market, each([], choices), cents)
+  session = plan_for(market, Usd.units(cents), booked)
+  expect session.picks() == markets.plan_by_asking_everything(market, cents, booked)
   expect session.plan.cost.units <= cents
   expect session.plan.reach == markets.people_reached(market, session.picks().map(pick => pick.0))
   expect Set.of(session.questions).size == session.questions.size
@@ -45,15 +55,16 @@ fn best_case_for(name: Str, market: [Title], asked: [List<Text>]) -> List<Title>
 
 // Expects that no question was wasted. For each one, there's a market that would have given the
 // same answers so far, and whose plan goes on with the outlet that's asked about.
-fn expect_each_could_be_next(market: [Title], cents: Int) {
-  asked = plan_for(market, Usd.units(cents)).questions.map(names => names.split('+').map(Text))
+fn expect_each_could_be_next(market: [Title], cents: Int, booked: [Text] = []) {
+  session = plan_for(market, Usd.units(cents), booked)
+  asked = session.questions.map(names => names.split('+').map(Text))
   for at, question in asked {
     rival_market = best_case_for(question[question.size - 1], market, asked[..at])
     for names in asked[..at] {
       expect markets.people_reached(rival_market, names) == markets.people_reached(market, names)
     }
 
-    picks = markets.plan_by_asking_everything(rival_market, cents).map(pick => pick.0)
+    picks = markets.plan_by_asking_everything(rival_market, cents, booked).map(pick => pick.0)
     expect picks.first_items(question.size) == question
   }
 }
@@ -63,8 +74,10 @@ type Sketches = List<Sketch> where it.size <= 10
 test "each question is about an outlet that could still be next" (
   sketches: Sketches,
   cents: Budget,
+  choices: Choices,
 ) {
-  expect_each_could_be_next(markets.market_of(sketches), cents)
+  market = markets.market_of(sketches)
+  expect_each_could_be_next(market, cents, markets.booking_of(market, each([], choices), cents))
 }
 
 test "so it is in a crowded market, at every budget" {
@@ -116,15 +129,32 @@ test "an outlet that's too dear, or has added nobody, isn't asked about" {
 test "an outlet that a pick puts out of reach is no longer awaited" {
   // The largest answer that there is settles "a" before the others have been asked about.
   market = [title("a", 1, 1, 1), title("b", 2, 1, 1), title("c", 3, 1, 1)]
-  var planner = Planner.new(markets.outlets_of(market), 3)
+  var planner = planner_for(market, 3)
   expect planner.answers_awaited() == 3
 
   planner.learn(Answer { edition: "spring", people: Int.max_value() })
   expect planner.plan.additions.size == 1 and planner.answers_awaited() == 1
 }
 
+test "booked outlets are asked about first, and then only those that fit after them" {
+  session = plan_for(newsstand(), 250, ["Evening", "Daily"])
+  expect session.picks() == [("Evening", 950), ("Daily", 100), ("Garden", 300)]
+  expect session.questions
+    == ["Evening", "Evening+Daily", "Evening+Daily+Puzzle", "Evening+Daily+Garden"]
+}
+
+test "a booked outlet waits for no other answer, even if it adds nobody" {
+  var planner = planner_for(newsstand(), 350, ["Motor", "Puzzle"])
+  for _ in 0..2 {
+    expect planner.answers_awaited() == 0
+    planner.learn(Answer { edition: "spring", people: 0 })
+  }
+
+  expect planner.plan.cost == 140 and planner.answers_awaited() == 3
+}
+
 test "an answer that can't be used changes nothing" {
-  var planner = Planner.new(markets.outlets_of([title("a", 1, 1, 1), title("b", 1, 1, 1)]), 2)
+  var planner = planner_for([title("a", 1, 1, 1), title("b", 1, 1, 1)], 2)
   planner.learn(Answer { edition: "spring", people: 100 })
   planner.learn(Answer { edition: "spring", people: 40 })
   plan = planner.plan
@@ -183,5 +213,6 @@ test "an answer is refused just when no population could give it and those befor
   // Uneven prices put small outlets first, and let one be passed over between its questions.
   prices: List<Int> = each([1, 1, 1], [1, 3, 9], [0, 0, 0], [1, 2, 4, 8])
   market = List.filled_by(prices.size, at => Outlet { name: "{at}", price: Usd.units(prices[at]) })
-  expect_only_the_impossible_refused(Planner.new(market, 1), [], most: 4)
+  booked = market.reversed().first_items(each(0..=2))
+  expect_only_the_impossible_refused(Planner.new(market, booked, 1), [], most: 4)
 }
