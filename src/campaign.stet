@@ -97,6 +97,7 @@ pub spec fn Outcome.is_right_for(
 // It does that only once, so that a server that keeps switching can't use up the allowance.
 pub fn build(
   outlets: [Outlet],
+  booked: [Outlet],
   budget: Dollars,
   edit audience: Audience,
   edit file: AnswerFile?,
@@ -127,12 +128,15 @@ pub fn build(
   // No question is wasted, as `attempt` claims. Only a new edition makes it start afresh.
   claim never uses Audience.ask except [obtain]
   claim never uses obtain except [attempt]
-  claim before attempt(for_sale, limit, _, _, _) { for_sale == outlets and limit == budget }
+  claim before attempt(for_sale, start, limit, _, _, _) {
+    for_sale == outlets and start == booked and limit == budget
+  }
+
   claim attempt.calls.size == if result.restart is none { 1 } else { 2 }
 
   // It ends as its last attempt did. If that's early, it keeps the most outlets that it can.
   claim last attempt returned latest and result.ending == latest.ending
-  claim result.ending is :complete or every attempt(_, _, _, _, _) returned tried {
+  claim result.ending is :complete or every attempt(_, _, _, _, _, _) returned tried {
     tried.plan.additions.size <= result.plan.additions.size
   }
 
@@ -198,11 +202,11 @@ pub fn build(
 
   // With no question to learn today's edition by, the file's latest is the best that's known.
   assumed = if audience.allowance == 0 { file?.kept.last_edition } else { none }
-  first = attempt(outlets, budget, assumed, edit audience, edit file)
+  first = attempt(outlets, booked, budget, assumed, edit audience, edit file)
   :rejected(:other_edition(change)) = first.ending else return first
 
   // This is held to the new edition from its first answer, or a change there would go unseen.
-  second = attempt(outlets, budget, change.to, edit audience, edit file)
+  second = attempt(outlets, booked, budget, change.to, edit audience, edit file)
 
   // Both plans have been paid for, so if neither is complete, keep the one that got further.
   keeps_second =
@@ -216,6 +220,7 @@ pub fn build(
 
 fn attempt(
   outlets: [Outlet],
+  booked: [Outlet],
   budget: Dollars,
   edition: Name?,
   edit audience: Audience,
@@ -322,7 +327,7 @@ fn attempt(
     or result.ending is :not_kept(_)
     or bought_answers_were_kept()
 
-  var planner = Planner.new(outlets, [], budget, edition)
+  var planner = Planner.new(outlets, booked, budget, edition)
   while planner.question() is some(names) {
     invariant audience.spent == old audience.spent + questions_sent()
     invariant (file is none) == (old file is none)

@@ -1,4 +1,4 @@
-// who-else --budget DOLLARS --questions N [--answers FILE]
+// who-else --budget DOLLARS --questions N [--answers FILE] [--booked NAME]...
 //
 // PRICES_URL and AUDIENCE_URL say where the two servers are, and AUDIENCE_TOKEN is the account that
 // the questions are charged to.
@@ -9,6 +9,7 @@ import system
 import web
 import ./answer_file { AnswerFile }
 import ./audience
+import ./booking
 import ./campaign
 import ./greedy { Population }
 import ./kept_answers
@@ -22,10 +23,14 @@ data Options {
   budget: outlets.Dollars,    // the most that the plan may cost
   questions: audience.Count,  // the most questions to put to the audience server
   answers: cli.File?,         // keep the answers in this file, and use those that it has
+  booked: List<Text>,         // begin the plan with this outlet
 }
 
 Options is cli.Cli {
-  budget as "--budget DOLLARS", questions as "--questions N", answers as "--answers FILE"
+  budget as "--budget DOLLARS",
+  questions as "--questions N",
+  answers as "--answers FILE",
+  booked as "--booked NAME"
 }
 
 table Exit         | code: u8 {
@@ -57,7 +62,7 @@ fn run(options: Options) -> u8 {
   // There's one plan, which is built for this budget and allowance from the prices that were
   // quoted.
   claim prices.Prices.quote.calls.size <= 1 and campaign.build.calls.size <= 1
-  claim before campaign.build(for_sale, budget, meter, file) {
+  claim before campaign.build(for_sale, _, budget, meter, file) {
     prices.Prices.quote returned for_sale
       and budget == options.budget
       and meter.allowance == options.questions
@@ -66,7 +71,7 @@ fn run(options: Options) -> u8 {
   }
 
   // The report is of that plan, and of the questions that were really sent.
-  claim before report.text(outcome, budget, meter, _) {
+  claim before report.text(outcome, _, budget, meter, _) {
     campaign.build returned outcome
       and budget == options.budget
       and meter.allowance == options.questions
@@ -88,7 +93,11 @@ fn run(options: Options) -> u8 {
   // It exits with 0 just when a complete plan was printed.
   claim (result == 0)
     == (io.write_stdout returned _
-      and any campaign.build(_, _, _, _) returned outcome { outcome.ending is :complete })
+      and any campaign.build(_, _, _, _, _) returned outcome { outcome.ending is :complete })
+
+  booking.refuse_repeats(options.booked) catch e {
+    return complain(:bad_setting, report.booking_refusal(e))
+  }
 
   price_server = prices.from_env() catch e { return complain(:bad_setting, "{e}") }
   var meter = audience.from_env(options.questions) catch e { return complain(:bad_setting, "{e}") }
@@ -108,8 +117,14 @@ fn run(options: Options) -> u8 {
     return complain(:stopped, "can't get the prices, so nothing was asked: {e.operator_message()}")
   }
 
-  outcome = campaign.build(for_sale, options.budget, edit meter, edit file)
-  as_cleanup(() => io.write_stdout(report.text(outcome, options.budget, meter, file))) catch e {
+  booked = booking.look_up(options.booked, for_sale, options.budget) catch e {
+    return complain(:bad_setting, report.booking_refusal(e))
+  }
+
+  outcome = campaign.build(for_sale, booked, options.budget, edit meter, edit file)
+  as_cleanup(() => {
+    io.write_stdout(report.text(outcome, booked.size, options.budget, meter, file))
+  }) catch e {
     return complain(:output_lost, "can't print the plan (questions spent: {meter.spent}): {e}")
   }
 

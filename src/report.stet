@@ -5,18 +5,30 @@ import system
 import unicode
 import ./answer_file { AnswerFile }
 import ./audience { Audience }
+import ./booking { Refusal }
 import ./campaign { Ending, Outcome }
 import ./kept_answers { Flaw }
 import ./outlets { Addition, Dollars, Usd }
 import ./planner { EditionChange }
 
-pub fn text(outcome: Outcome, budget: Dollars, audience: Audience, file: AnswerFile?) -> Text {
+pub fn text(
+  outcome: Outcome,
+  booked_count: Size,
+  budget: Dollars,
+  audience: Audience,
+  file: AnswerFile?,
+) -> Text {
   plan = outcome.plan
   var report = ""
   if not plan.additions.is_empty() { report.add("{additions_table(plan.additions)}\n") }
 
   status = if outcome.ending is :complete { "complete" } else { "INCOMPLETE" }
   report.add("Plan: {status}, {plan.additions.size.with_noun("outlet", "outlets")}\n")
+  if booked_count > 0 {
+    // The booked outlets come first, but a run may stop before it has them all.
+    report.add("Booked: {min(booked_count, plan.additions.size).with_commas()}\n")
+  }
+
   report.add("Reach: {plan.reach.with_noun("person", "people")}\n")
   report.add("Cost: {dollars(plan.cost)} of {dollars(budget)}\n")
   if plan.edition is some(edition) {
@@ -121,6 +133,17 @@ pub fn problem(ending: Ending, audience: Audience) -> Text? {
     )
     :not_kept(failure) => "can't write to the file of answers: {failure.unquoted()}"
   }
+}
+
+pub fn booking_refusal(refusal: Refusal) -> Text {
+  reason = match refusal {
+    :named_twice(name) => "\"{name}\" is given twice"
+    :not_for_sale(name) => "\"{name}\" isn't on the price list"
+    :over_budget(outlet, money_left) => "\"{outlet.name}\" costs {dollars(outlet.price)}, "
+      + "and only {dollars(money_left)} of the budget is left for it"
+  }
+
+  "can't begin with the booked outlets, so nothing was asked: {reason}"
 }
 
 pub fn open_failure(failure: io.Error) -> Text {
