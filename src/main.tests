@@ -5,7 +5,7 @@ import server/scenarios {
   run_command, set_disk_fault, set_peer, set_peer_behavior, start_command, wait, write_file,
 }
 import tasks
-import ./markets { Budget, Sketch, Title, newsstand, title }
+import ./markets { Budget, Choices, Sketch, Title, newsstand, title }
 import ./rates { is_rate }
 
 // ## The fake servers
@@ -190,6 +190,8 @@ fn picks_in(report: Str) -> List<(Text, Int)> {
 
 fn money(cents: Int) -> Text { "${(cents / 100).with_commas()}.{(cents % 100).zero_pad(2)}" }
 
+fn booking_options(booked: [Text]) -> Text { booked.map(name => "--booked {name} ").join("") }
+
 // An incomplete report ends with the reason that's on standard error, and a complete one has none.
 fn expect_reason_printed(run: CommandResult) {
   lines = run.stdout.lines()
@@ -207,10 +209,15 @@ fn expect_reason_printed(run: CommandResult) {
 }
 
 // Checks each number in the table and in the totals, by what the fake servers know.
-fn expect_plan_printed(run: CommandResult, market: [Title], budget_cents: Int) {
+fn expect_plan_printed(
+  run: CommandResult,
+  market: [Title],
+  budget_cents: Int,
+  booked: [Text] = [],
+) {
   expect_reason_printed(run)
 
-  whole_plan = markets.plan_by_asking_everything(market, budget_cents)
+  whole_plan = markets.plan_by_asking_everything(market, budget_cents, booked)
   size = picks_in(run.stdout).size
   expect size <= whole_plan.size
   if run.exit_code == 0 { expect size == whole_plan.size }
@@ -233,11 +240,16 @@ fn expect_plan_printed(run: CommandResult, market: [Title], budget_cents: Int) {
   is_complete = run.exit_code == 0 or (run.exit_code == 143 and size == whole_plan.size)
   status = if is_complete { "complete" } else { "INCOMPLETE" }
   totals_at = if size == 0 { 0 } else { size + 2 }
-  expect lines[totals_at..totals_at + 3] == [
+  var totals: List<Text> = [
     "Plan: {status}, {size} {if size == 1 { "outlet" } else { "outlets" }}",
     "Reach: {reach.with_commas()} {if reach == 1 { "person" } else { "people" }}",
     "Cost: {money(cost)} of {money(budget_cents)}",
   ]
+  if not booked.is_empty() {
+    totals.insert(1, "Booked: {names.count(name => booked.has(name))}")
+  }
+
+  expect lines[totals_at..].starts_with(totals)
 }
 
 type Allowance = Int where 0 <= it <= 30
@@ -249,30 +261,33 @@ test "on any market, each printed number is right" (
   allowance: Allowance,
   price_scale: Scale,
   household: Scale,
+  choices: Choices,
 ) {
   // Scaling keeps the ties and the exact fits, and brings in dollars, cents and commas.
   var market = markets.market_of(sketches)
   for edit title in market { title.cents *= price_scale }
   budget_cents = budget * price_scale
   budget_option = money(budget_cents).replace("$", "").replace(",", "")
+  booked = markets.booking_of(market, each([], choices), budget_cents)
+  options = "{booking_options(booked)}--budget {budget_option} --questions"
   Peers.sell(market)
   Peers.count_each_reader_as(household)
 
   with_servers(() => {
-    ample = run_command("--budget {budget_option} --questions 1000000")
+    ample = run_command("{options} 1000000")
     needed = Peers.charged
     expect ample.exit_code == 0
     expect ample.stdout.ends_with("Questions spent: {needed.with_commas()} of 1,000,000\n")
-    expect_plan_printed(ample, market, budget_cents)
+    expect_plan_printed(ample, market, budget_cents, booked)
 
-    (due, _) = expected_stop(market, budget_cents, Peers.questions, 0, allowance)
-    limited = run_command("--budget {budget_option} --questions {allowance}")
+    (due, _) = expected_stop(market, booked, budget_cents, Peers.questions, 0, allowance)
+    limited = run_command("{options} {allowance}")
     spent = Peers.charged - needed
     expect spent == due
     expect limited.exit_code == if allowance < needed { 1 } else { 0 }
     expect limited.stdout.cut_text("Stopped: ").0
       .ends_with("Questions spent: {spent} of {allowance}\n")
-    expect_plan_printed(limited, market, budget_cents)
+    expect_plan_printed(limited, market, budget_cents, booked)
   })
 }
 
@@ -342,6 +357,7 @@ test "a new edition isn't asked about if the questions left can't settle an outl
 // `questions` are those of a run with no limit, in which the plan starts again at `restart_at`.
 fn expected_stop(
   market: [Title],
+  booked: [Text],
   budget_cents: Int,
   questions: [List<Text>],
   restart_at: Int,
@@ -356,7 +372,8 @@ fn expected_stop(
     })
 
     left = allowance - spent
-    if left < needed and market.any(title => title.name == candidate and title.cents > 0) {
+    is_free = market.any(title => title.name == candidate and title.cents == 0)
+    if left < needed and not is_free and not booked.has(candidate) {
       numbers = "needed: at least {needed}, left: {left}"
       return (spent, "too few questions to settle the next outlet ({numbers})")
     }
@@ -375,14 +392,16 @@ test "at every allowance, no hopeless question is paid for and no outlet is lost
   sketches: Sketches,
   budget: Budget,
   spring_answers: ChangeAfter,
+  choices: Choices,
 ) {
   market = markets.market_of(sketches)
+  booked = markets.booking_of(market, each([], choices), budget)
   restart_at = if spring_answers == 0 { 0 } else { spring_answers + 1 }
   Peers.sell(market)
   Peers.change_edition_after(spring_answers)
 
   with_servers(() => {
-    options = "--budget 0.{budget.zero_pad(2)} --questions"
+    options = "{booking_options(booked)}--budget 0.{budget.zero_pad(2)} --questions"
     whole_plan = picks_in(run_command("{options} 1000").stdout)
     questions = Peers.questions
 
@@ -391,7 +410,7 @@ test "at every allowance, no hopeless question is paid for and no outlet is lost
     for allowance in 0..=questions.size {
       Peers.forget_questions()
       run = run_command("{options} {allowance}")
-      (spent, reason) = expected_stop(market, budget, questions, restart_at, allowance)
+      (spent, reason) = expected_stop(market, booked, budget, questions, restart_at, allowance)
       expect Peers.questions == questions[..spent]
       expect run.exit_code == if reason is none { 0 } else { 1 }
       expect run.stderr == if reason is some(words) { "who-else: {words}\n" } else { "" }
@@ -655,7 +674,7 @@ test "Ctrl-C prints what was settled, and counts the question that was under way
 }
 
 // Checks a run against the rules in NOTES.md, by what the fake servers know.
-fn expect_rules_kept(run: CommandResult, allowance: Int) {
+fn expect_rules_kept(run: CommandResult, allowance: Int, booked: [Text] = []) {
   wait(1m)  // A question may still be on its way.
   expect Peers.charged <= allowance
   if run.stdout.is_empty() { return }
@@ -664,7 +683,7 @@ fn expect_rules_kept(run: CommandResult, allowance: Int) {
   expect spent is some(reported) and Peers.charged <= reported <= allowance
 
   market = if run.stdout.contains("Survey edition: fall") { fall_market() } else { newsstand() }
-  expect_plan_printed(run, market, 350_00)
+  expect_plan_printed(run, market, 350_00, booked)
 }
 
 test "whatever fails, the allowance holds and no pick is wrong" {
@@ -1026,7 +1045,14 @@ test "when an answer can't be written, nothing more is asked, and no outlet is l
 }
 
 // The server starts the run in one of two editions, and changes to the other after some answers.
-data Rerun { budget: Budget, allowance: Allowance, starts_in_fall: Bool, change_after: ChangeAfter }
+data Rerun {
+  budget: Budget,
+  allowance: Allowance,
+  starts_in_fall: Bool,
+  change_after: ChangeAfter,
+  choices: Choices,
+}
+
 type Reruns = List<Rerun> where it.size <= 4
 
 data Bought { edition: Edition, names: List<Text> }
@@ -1076,11 +1102,18 @@ test "over any runs, only what the file lacks is bought, and each plan is as it 
   Peers.sell(markets.market_of(sketches))
   Peers.count_other_readers_in_fall()
   market_in = [Peers.market, Peers.later_market]
+  may_book = each(false, true)
 
   with_servers(() => {
     var file = List<Bought>()
     for rerun in reruns {
-      options = "--budget 0.{rerun.budget.zero_pad(2)} --questions"
+      booked = if may_book {
+        markets.booking_of(Peers.market, rerun.choices, rerun.budget)
+      } else {
+        []
+      }
+
+      options = "{booking_options(booked)}--budget 0.{rerun.budget.zero_pad(2)} --questions"
       due = [Edition.spring, Edition.fall].map(edition => {
         Peers.answer_from([edition])
         Peers.forget_questions()
@@ -1108,7 +1141,7 @@ test "over any runs, only what the file lacks is bought, and each plan is as it 
       }
 
       if expected.is_complete { expect shown == (expected.edition else :spring) }
-      expect_plan_printed(run, market_in[Int(shown)], rerun.budget)
+      expect_plan_printed(run, market_in[Int(shown)], rerun.budget, booked)
 
       file += expected.bought
       expect read_file("kept")
@@ -1258,6 +1291,35 @@ test "the file keeps and answers the questions about booked outlets" {
     expect Peers.questions
       == [["Daily"], ["Daily", "Garden", "Puzzle"], ["Daily", "Garden", "Evening"]]
     expect read_file("kept")?.lines()[9] == full_file.lines()[2]
+  })
+}
+
+test "whenever the edition changes, the booked outlets are measured again" {
+  spring_answers = each(1..=5)
+  Peers.change_edition_after(spring_answers)
+  with_servers(() => {
+    run = run_command("--budget 350 --questions 50 --booked Puzzle --booked Daily")
+    expect run.exit_code == 0 and run.stdout.contains("Survey edition: fall\nStarted again")
+    expect Peers.questions[spring_answers + 1..].starts_with([["Puzzle"], ["Puzzle", "Daily"]])
+    expect_rules_kept(run, 50, ["Puzzle", "Daily"])
+  })
+}
+
+test "a booked outlet that cuts the reach is a contradiction, and has no row" {
+  Peers.answer_wrongly(2, 399)
+  with_sample_market(() => {
+    run = run_command("{usual} --booked Motor --booked Puzzle")
+    expect run.exit_code == 3 and names_picked(run) == "Motor" and Peers.charged == 2
+    expect run.stdout.contains("Booked: 1\n") and read_file("kept")?.lines().size == 1
+    expect run.stdout.ends_with("this plan: adding Puzzle cut the reach from 400 to 399\n")
+  })
+}
+
+test "whatever fails, the plan begins with the booked outlets, and no pick is wrong" {
+  Peers.change_edition_after(each(1, 99))
+  with_servers(() => {
+    run = simulate(() => run_command("--budget 350 --questions 9 --booked Puzzle --booked Daily"))
+    expect_rules_kept(run, 9, ["Puzzle", "Daily"])
   })
 }
 

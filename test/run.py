@@ -13,10 +13,12 @@ from fractions import Fraction
 import servers
 
 
-def plan(market, budget, questions, stdout=subprocess.PIPE, answers=None, launcher=(), **faults):
+def plan(market, budget, questions, stdout=subprocess.PIPE, answers=None, booked=(), launcher=(), **faults):
     command = [*launcher, os.environ["PROGRAM"], "--budget", str(budget), "--questions", str(questions)]
     if answers:
         command += ["--answers", str(answers)]
+    for name in booked:
+        command += ["--booked", name]
     return servers.run(command, market, stdout=stdout, stderr=subprocess.PIPE, timeout=120, **faults)
 
 
@@ -25,8 +27,13 @@ def picks_in(report):
     return [(row[1], int(row[3].replace(",", ""))) for row in rows]
 
 
-def plan_by_asking_everything(market, budget):
-    picks, reached, questions, left = [], 0, 0, dict(market)
+def plan_by_asking_everything(market, budget, booked=()):
+    picks, reached, questions, left = [], 0, len(booked), dict(market)
+    for name in booked:
+        price, audience = left.pop(name)
+        picks.append((name, servers.headcount(audience & ~reached)))
+        reached |= audience
+        budget -= price
     while True:
         gains = {
             name: servers.headcount(audience & ~reached)
@@ -81,14 +88,18 @@ def test_lost_output_still_tells_the_questions_spent():
     assert result.returncode == 4 and "questions spent: 9" in result.stderr, result
 
 
-def test_a_large_market():
+def large_market():
     rng = random.Random(1)
     market = {}
     for number in range(5000):
         first = rng.randrange(8000)
         audience = servers.readers(first, first + rng.randrange(200))
         market[f"outlet-{number}"] = (rng.randrange(20, 60), audience)
+    return market
 
+
+def test_a_large_market():
+    market = large_market()
     expected, plain_questions = plan_by_asking_everything(market, 1500)
     result, charged = plan(market, 1500, plain_questions)
     assert result.returncode == 0 and picks_in(result.stdout) == expected, result
@@ -99,6 +110,29 @@ def test_a_large_market():
     result, charged = plan(market, 1500, 4999)
     assert (result.returncode, charged) == (1, 0), (result, charged)
     assert result.stdout.endswith("(needed: at least 5,000, left: 4,999)\n"), result
+
+
+def test_many_booked_outlets():
+    market = large_market()
+    booked = random.Random(2).sample(sorted(market), 200)
+    budget = sum(market[name][0] for name in booked) + 500
+    expected, plain_questions = plan_by_asking_everything(market, budget, booked)
+    assert len(expected) > len(booked) and any(gain == 0 for _, gain in expected), expected
+
+    result, _ = plan(market, budget, plain_questions, booked=booked)
+    assert result.returncode == 0 and picks_in(result.stdout) == expected, result
+    assert "\nBooked: 200\n" in result.stdout, result
+
+
+def test_a_booked_name_matches_exactly():
+    name = "Caf\u00e9 Weekly, North"
+    market = {**servers.SAMPLE, name: (10, servers.readers(1, 5))}
+    result, charged = plan(market, 10, 20, booked=[name])
+    assert (result.returncode, charged) == (0, 1) and f"\n1  {name}  " in result.stdout, result
+
+    for other in [name + " ", "Cafe\u0301 Weekly, North"]:
+        result, charged = plan(market, 10, 20, booked=[other])
+        assert (result.returncode, result.stdout, charged) == (2, "", 0) and other in result.stderr, result
 
 
 def test_a_file_is_locked_until_its_run_is_killed(folder):
@@ -159,6 +193,8 @@ test_a_reply_that_breaks_off_is_counted_and_not_used()
 test_broken_json_with_no_stated_length_stops_the_run()
 test_lost_output_still_tells_the_questions_spent()
 test_a_large_market()
+test_many_booked_outlets()
+test_a_booked_name_matches_exactly()
 with tempfile.TemporaryDirectory() as temporary:
     test_a_file_is_locked_until_its_run_is_killed(pathlib.Path(temporary))
     test_what_is_no_file_is_refused(pathlib.Path(temporary))
