@@ -31,7 +31,7 @@ spec fn adds_at_most(edition: Name?, plan: [Addition], outlet: Outlet, most: Int
 spec fn is_outdone(edition: Name?, for_sale: [Outlet], plan: [Addition], outlet: Outlet) -> Bool {
   any rival in for_sale {
     any gain: Gain {
-      was_measured(edition, plan, rival, gain) and any most: Gain {
+      gain > 0 and was_measured(edition, plan, rival, gain) and any most: Gain {
         adds_at_most(edition, plan, outlet, most)
           and beats(gain, rival, Addition { outlet, gain: most })
       }

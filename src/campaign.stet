@@ -5,7 +5,10 @@ import ./answers { has_answer, has_no_guess, is_worth_asking, outlets_unanswered
 import ./audience { Audience, Count, NoAnswer, questions_sent }
 import ./editions { all_from, changed_twice, editions_seen, all_but_last_from }
 import ./greedy { Person, Population, is_complete, is_greedy, names_in, reach_of }
-import ./outlets { Dollars, Name, Outlet, gain_sum, has_no_name_twice, price_of, times_bought }
+import ./outlets {
+  Dollars, Name, Outlet, follows_booking, gain_sum, has_no_name_twice, is_bookable, price_of,
+  times_bought,
+}
 import ./planner {
   Answer, EditionChange, People, Plan, Planner, Rejection, is_measured, outlets_unmeasured,
 }
@@ -51,33 +54,39 @@ spec fn bought_answers_were_kept() -> Bool {
 }
 
 // What holds of a plan even if the answers were wrong.
-pub spec fn is_sound(plan: Plan, for_sale: [Outlet], budget: Dollars) -> Bool {
+pub spec fn is_sound(plan: Plan, for_sale: [Outlet], booked: [Outlet], budget: Dollars) -> Bool {
   plan.cost == price_of(plan.additions)
     and plan.cost <= budget
     and plan.reach == gain_sum(plan.additions)
+    and follows_booking(plan.additions, booked)
     and has_no_guess(plan.edition, for_sale, plan.additions)
     and every name: Name { times_bought(plan.additions, name) <= 1 }
 }
 
 // Whether these are the names of a plan so far, and then of an outlet that could still come next.
-// Unless it's free or there's a file, the questions left must also cover every outlet that has no
-// answer yet.
+// That's the next booked outlet, if one is left. Otherwise, unless it's free or there's a file, the
+// questions left must also cover every outlet that has no answer yet.
 spec fn is_needed(
   names: [Name],
   for_sale: [Outlet],
+  booked: [Outlet],
   budget: Dollars,
   questions_left: Int,
   has_file: Bool,
 ) -> Bool {
   any plan: Plan {
     all_from(plan.edition, editions_seen())
-      and is_sound(plan, for_sale, budget)
+      and is_sound(plan, for_sale, booked, budget)
       and any outlet in for_sale {
         names == names_in(plan.additions) + [outlet.name]
           and is_worth_asking(plan.edition, for_sale, budget, plan.additions, outlet)
-          and (outlet.price == 0
-            or has_file
-            or outlets_unanswered(for_sale, budget, plan.additions) <= questions_left)
+          and if plan.additions.size < booked.size {
+            outlet == booked[plan.additions.size]
+          } else {
+            outlet.price == 0
+              or has_file
+              or outlets_unanswered(for_sale, budget, plan.additions) <= questions_left
+          }
       }
   }
 }
@@ -86,9 +95,10 @@ pub spec fn Outcome.is_right_for(
   self,
   people: [Person],
   for_sale: [Outlet],
+  booked: [Outlet],
   budget: Dollars,
 ) -> Bool {
-  is_greedy(people, for_sale, budget, @plan.additions)
+  is_greedy(people, for_sale, booked, budget, @plan.additions)
     and @plan.reach == reach_of(people, names_in(@plan.additions))
     and if @ending is :complete { is_complete(people, for_sale, budget, @plan.additions) }
 }
@@ -102,11 +112,16 @@ pub fn build(
   edit audience: Audience,
   edit file: AnswerFile?,
 ) -> Outcome {
-  proved require has_no_name_twice(outlets)
+  proved require has_no_name_twice(outlets) and is_bookable(booked, outlets, budget)
 
   // The plan fits the budget at the quoted prices, has no outlet twice, and has no number that
   // didn't come from its own edition's answers.
-  claim is_sound(result.plan, outlets, budget)
+  claim is_sound(result.plan, outlets, booked, budget)
+
+  // No booked outlet is left out of a complete plan, or for having too few questions.
+  claim if result.ending is :complete | :too_few_questions(..) {
+    result.plan.additions.size >= booked.size
+  }
 
   // Every question that may have been charged for is counted.
   claim audience.spent == old audience.spent + questions_sent()
@@ -115,7 +130,7 @@ pub fn build(
   // The plan is the one that asking about every outlet would give, by its own edition alone.
   claim every people: Population {
     if edition_describes(result.plan.edition, people) {
-      result.is_right_for(people, outlets, budget)
+      result.is_right_for(people, outlets, booked, budget)
     }
   }
 
@@ -226,13 +241,17 @@ fn attempt(
   edit audience: Audience,
   edit file: AnswerFile?,
 ) -> Outcome {
-  proved require has_no_name_twice(outlets)
-  claim is_sound(result.plan, outlets, budget)
+  proved require has_no_name_twice(outlets) and is_bookable(booked, outlets, budget)
+  claim is_sound(result.plan, outlets, booked, budget)
+  claim if result.ending is :complete | :too_few_questions(..) {
+    result.plan.additions.size >= booked.size
+  }
+
   claim audience.spent == old audience.spent + questions_sent()
   claim audience.allowance == old audience.allowance
   claim every people: Population {
     if edition_describes(result.plan.edition, people) {
-      result.is_right_for(people, outlets, budget)
+      result.is_right_for(people, outlets, booked, budget)
     }
   }
 
@@ -244,7 +263,7 @@ fn attempt(
   // Nothing is asked about an outlet that the budget or this attempt's answers have ruled out, or
   // with too few questions left to settle one.
   claim before obtain(meter, _, _, names) {
-    is_needed(names, outlets, budget, meter.allowance - meter.spent, old file is not none)
+    is_needed(names, outlets, booked, budget, meter.allowance - meter.spent, old file is not none)
   }
 
   // It only stops early at a question that was needed, and has every outlet that was settled by
@@ -354,6 +373,11 @@ fn attempt(
     }
 
     spec so_far = planner.plan.additions
+    prove outlets.all_distinct(outlet => outlet.name)
+    prove every measurement in planner.measurements {
+      outlets.has(measurement.outlet) and so_far.starts_with(measurement.plan)
+    }
+
     prove every size in 0..=so_far.size {
       every outlet in outlets {
         every gain: Int {
@@ -368,7 +392,7 @@ fn attempt(
       }
     }
 
-    prove is_sound(planner.plan, outlets, budget)
+    prove is_sound(planner.plan, outlets, booked, budget)
     prove is_worth_asking(
       planner.plan.edition,
       outlets,

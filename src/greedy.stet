@@ -47,8 +47,20 @@ pub spec fn is_best_next(
     }
 }
 
-pub spec fn is_greedy(people: [Person], for_sale: [Outlet], budget: Usd, plan: [Addition]) -> Bool {
-  every at, pick in plan { is_best_next(people, for_sale, budget, plan[..at], pick) }
+pub spec fn is_greedy(
+  people: [Person],
+  for_sale: [Outlet],
+  booked: [Outlet],
+  budget: Usd,
+  plan: [Addition],
+) -> Bool {
+  every at, pick in plan {
+    if at < booked.size {
+      pick.outlet == booked[at] and pick.gain == gain_of(people, plan[..at], pick.outlet)
+    } else {
+      is_best_next(people, for_sale, budget, plan[..at], pick)
+    }
+  }
 }
 
 pub spec fn is_complete(
@@ -75,4 +87,17 @@ pub proof fn gain_only_shrinks(people: [Person], plan: [Addition], pick: Additio
     <= gain_of(people, plan, pick.outlet) + gain_of(people, plan + [pick], outlet)
 
   prove names_in(plan + [pick]) == names_in(plan) + [pick.outlet.name]
+}
+
+pub proof fn stays_greedy(
+  people: [Person],
+  for_sale: [Outlet],
+  booked: [Outlet],
+  budget: Usd,
+  plan: [Addition],
+  pick: Addition,
+) {
+  require is_greedy(people, for_sale, booked, budget, plan)
+  require plan.size >= booked.size and is_best_next(people, for_sale, budget, plan, pick)
+  claim is_greedy(people, for_sale, booked, budget, plan + [pick])
 }

@@ -59,11 +59,13 @@ fn run(options: Options) -> u8 {
   claim never uses web.Client.send except [audience.Audience.ask]
   claim never uses audience.Audience.ask except [campaign.build]
 
-  // There's one plan, which is built for this budget and allowance from the prices that were
-  // quoted.
+  // There's one plan, which is built for this booking, budget and allowance from the prices that
+  // were quoted.
   claim prices.Prices.quote.calls.size <= 1 and campaign.build.calls.size <= 1
-  claim before campaign.build(for_sale, _, budget, meter, file) {
+  claim before campaign.build(for_sale, start, budget, meter, file) {
     prices.Prices.quote returned for_sale
+      and booking.is_quote_for(options.booked, for_sale, start)
+      and outlets.is_bookable(start, for_sale, options.budget)
       and budget == options.budget
       and meter.allowance == options.questions
       and meter.spent == 0
@@ -71,22 +73,42 @@ fn run(options: Options) -> u8 {
   }
 
   // The report is of that plan, and of the questions that were really sent.
-  claim before report.text(outcome, _, budget, meter, _) {
+  claim before report.text(outcome, booked_count, budget, meter, _) {
     campaign.build returned outcome
+      and booked_count == options.booked.size
       and budget == options.budget
       and meter.allowance == options.questions
       and meter.spent == audience.questions_sent()
       and any prices.Prices.quote(_) returned for_sale {
-        campaign.is_sound(outcome.plan, for_sale, options.budget) and every people: Population {
-          if campaign.edition_describes(outcome.plan.edition, people) {
-            outcome.is_right_for(people, for_sale, options.budget)
-          }
+        any booking.look_up(_, _, _) returned start {
+          booking.is_quote_for(options.booked, for_sale, start)
+            and campaign.is_sound(outcome.plan, for_sale, start, options.budget)
+            and every people: Population {
+              if campaign.edition_describes(outcome.plan.edition, people) {
+                outcome.is_right_for(people, for_sale, start, options.budget)
+              }
+            }
         }
       }
   }
 
-  // Once there are prices, the report is printed however the run ends, and nothing else is.
-  claim after prices.Prices.quote(_) returned _ { io.write_stdout called }
+  // A complete plan begins with every outlet that was named, in that order.
+  claim before report.text(outcome, _, _, _, _) {
+    if outcome.ending is :complete {
+      every at, name in options.booked { outcome.plan.additions.get(at)?.outlet.name == name }
+    }
+  }
+
+  // Once there are prices, the report is printed however the run ends, and nothing else is. The one
+  // exception is a booking that isn't for sale, or not within the budget.
+  claim after prices.Prices.quote(_) returned for_sale {
+    io.write_stdout called or every quote: List<outlets.Outlet> {
+      if booking.is_quote_for(options.booked, for_sale, quote) {
+        outlets.total_price(quote) > options.budget
+      }
+    }
+  }
+
   claim before io.write_stdout(output) { last report.text returned text and output == text.bytes }
   claim never uses Stdout except [io.write_stdout]
 

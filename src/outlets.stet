@@ -20,6 +20,23 @@ pub spec fn has_no_name_twice(outlets: [Outlet]) -> Bool {
   every name: Name { outlets.count(outlet => outlet.name == name) <= 1 }
 }
 
+pub spec fn total_price(outlets: [Outlet]) -> Usd { outlets.sum(outlet => outlet.price) }
+
+// Whether a plan can begin with all of these outlets.
+pub spec fn is_bookable(booked: [Outlet], for_sale: [Outlet], budget: Usd) -> Bool {
+  has_no_name_twice(booked)
+    and total_price(booked) <= budget
+    and every outlet in booked { for_sale.has(outlet) }
+}
+
+// Whether the plan, as far as it goes, has the booked outlets in their order, and then only outlets
+// that add someone.
+pub spec fn follows_booking(plan: [Addition], booked: [Outlet]) -> Bool {
+  every at, addition in plan {
+    if at < booked.size { addition.outlet == booked[at] } else { addition.gain > 0 }
+  }
+}
+
 pub spec fn times_bought(plan: [Addition], name: Name) -> Int {
   plan.count(addition => addition.outlet.name == name)
 }

@@ -10,8 +10,8 @@ part proofs/planner
 import json { Json }
 import ./greedy { Person, Population, gain_of, names_in, reach_of }
 import ./outlets {
-  Addition, Dollars, Name, Outlet, Usd, gain_sum, has_no_name_twice, is_better, price_of,
-  times_bought,
+  Addition, Dollars, Name, Outlet, Usd, follows_booking, gain_sum, has_no_name_twice, is_better,
+  is_bookable, price_of, times_bought, total_price,
 }
 
 pub type People = Int where it >= 0
@@ -49,7 +49,9 @@ pub type Planner {
 }
   claim @plan.cost == price_of(@plan.additions) and @plan.cost <= @budget
   claim every candidate in @queue.items() { candidate.ceiling.outlet.price <= @budget - @plan.cost }
-  claim has_no_name_twice(@for_sale)
+  claim every candidate in @queue.items() { candidate.ceiling.gain > 0 }
+  claim has_no_name_twice(@for_sale) and is_bookable(@booked, @for_sale, @budget)
+  claim follows_booking(@plan.additions, @booked)
   claim @plan.reach == gain_sum(@plan.additions)
   claim every name: Name {
     times_bought(@plan.additions, name) + times_queued(@queue.items(), name) <= 1
@@ -61,7 +63,17 @@ pub type Planner {
       and is_remembered(measurement, @plan.additions, @queue.items())
   }
   claim @unmeasured_count == @queue.items().count(candidate => candidate.measured_at is none)
-  claim unmeasured_are_queued(@measurements, @for_sale, @budget - @plan.cost, @queue.items())
+  claim if @plan.additions.size < @booked.size {
+    waits_for_booked(@for_sale, @booked, @budget, @queue.items())
+      and @plan.cost == total_price(@booked[..@plan.additions.size])
+      and every measurement in @measurements {
+        measurement.plan.size < @plan.additions.size
+          and measurement.outlet == @booked[measurement.plan.size]
+      }
+  } else {
+    unmeasured_are_queued(@measurements, @for_sale, @budget - @plan.cost, @queue.items())
+  }
+
   claim is_heap(@queue.items(), leads)
   claim if @plan.edition is none {
     @plan.reach == 0 and every candidate in @queue.items() {
@@ -95,9 +107,10 @@ pub fn Planner.new(
   budget: Dollars,
   edition: Name? = none,
 ) -> Planner {
-  proved require has_no_name_twice(outlets)
+  proved require has_no_name_twice(outlets) and is_bookable(booked, outlets, budget)
   claim result.measurements.is_empty() and not result.has_settled_leader()
   claim result.budget == budget and result.for_sale == outlets and result.plan.edition == edition
+  claim result.booked == booked
   claim every people: Population { result.agrees_with(people) }
 
   booked_names = Set.of(booked.map(outlet => outlet.name))
@@ -105,6 +118,10 @@ pub fn Planner.new(
   candidates = outlets
     .filter(outlet => outlet.price <= money_left and not booked_names.has(outlet.name))
     .map(unmeasured)
+  prove money_left == budget - total_price(booked)
+  prove outlets.all_distinct(outlet => outlet.name)
+  prove every outlet in outlets { booked_names.has(outlet.name) == booked.has(outlet) }
+  prove waits_for_booked(outlets, booked, budget, candidates)
   Planner {
     budget,
     for_sale: proof_only(outlets),
@@ -126,11 +143,10 @@ fn Planner.next_up(self) -> Candidate? {
 // Returns the outlets whose combined audience is needed next, which are the plan's and then one
 // more. Returns none if the plan is complete.
 pub fn Planner.question(self) -> List<Name>? {
-  claim (result is none) == (@queue.size == 0)
-  claim if result is some(names) {
-    names == names_in(@plan.additions) + [@queue.items()[0].ceiling.outlet.name]
-  }
+  claim (result is none) == not @has_question()
+  claim if result is some(names) { names == names_in(@plan.additions) + [@leader().name] }
 
+  claim if result is not none { @plan.cost + @leader().price <= @budget }
   claim if result is not none and not @has_settled_leader() { @leader_could_win() }
 
   leader = try @next_up()
@@ -143,7 +159,7 @@ pub fn Planner.question(self) -> List<Name>? {
 // outlet waits for none of them, since it comes first whatever they reach.
 pub fn Planner.answers_awaited(self) -> Size {
   claim result
-    == if @queue.size == 0 or @leader().price == 0 {
+    == if @is_booking() or @queue.size == 0 or @leader().price == 0 {
       0
     } else {
       outlets_unmeasured(@measurements, @for_sale, @budget - @plan.cost)
@@ -155,16 +171,18 @@ pub fn Planner.answers_awaited(self) -> Size {
     }
   }
 
+  if @is_booking() { return 0 }
+
   proof leads_is_an_order(@queue.items())
   proof unmeasured_counts_agree(@measurements, @for_sale, @budget - @plan.cost, @queue.items())
   leader = @queue.peek() else return 0
-  if @is_booking() or leader.ceiling.outlet.price == 0 { 0 } else { @unmeasured_count }
+  if leader.ceiling.outlet.price == 0 { 0 } else { @unmeasured_count }
 }
 
 // Takes the answer to `question()`, and adds an outlet to the plan if that settles one.
 pub fn Planner.learn(edit self, answer: Answer) {
   proved require not @has_settled_leader()
-  claim @budget == old @budget and @for_sale == old @for_sale
+  claim @budget == old @budget and @for_sale == old @for_sale and @booked == old @booked
   claim if fails { identical(self, old self) }
   claim if succeeds {
     @measurements
@@ -228,6 +246,17 @@ fn Plan.add(edit self, take addition: Addition) {
 
 fn Planner.add_booked(edit self, gain: People) {
   require @is_booking() and @plan.edition is not none
+  claim identical(self, Planner { ..old self, plan: @plan, measurements: @measurements })
+  claim @plan.edition == old @plan.edition and not @has_settled_leader()
+  claim @measurements
+    == old @measurements
+      + [Measurement { plan: old @plan.additions, outlet: (old self).leader(), gain }]
+  claim every people: Population {
+    if (old self).agrees_with(people)
+        and gain == gain_of(people, old @plan.additions, (old self).leader()) {
+      @agrees_with(people)
+    }
+  }
 
   outlet = @booked[@plan.additions.size]
   @measurements = proof_only(@measurements + [Measurement { plan: @plan.additions, outlet, gain }])
@@ -235,7 +264,7 @@ fn Planner.add_booked(edit self, gain: People) {
 }
 
 fn Planner.set_leaders_gain(edit self, gain: People) {
-  require @queue.size > 0 and @plan.edition is not none
+  require not @is_booking() and @queue.size > 0 and @plan.edition is not none
   proved require gain <= @queue.items()[0].ceiling.gain and not @has_settled_leader()
   claim identical(self, Planner {
     ..old self,
@@ -287,7 +316,8 @@ fn Planner.set_leaders_gain(edit self, gain: People) {
 }
 
 fn Planner.add_leader_if_settled(edit self) {
-  require @plan.edition is not none
+  require not @is_booking() and @plan.edition is not none
+  claim @booked == old @booked
   claim @budget == old @budget and @for_sale == old @for_sale and @plan.edition == old @plan.edition
   claim @measurements == old @measurements and not @has_settled_leader()
   claim every people: Population {
@@ -300,8 +330,11 @@ fn Planner.add_leader_if_settled(edit self) {
   spec queued = @queue.items()
   spec earlier = @plan.additions
   addition = leader.ceiling
+  prove addition == queued[0].ceiling
   @queue.pop(leads)
   @plan.add(addition)
+  prove @plan.additions == earlier + [queued[0].ceiling]
+  prove @plan.cost == price_of(earlier + [queued[0].ceiling])
 
   spec rest = @queue.items()
   prove every name: Name {
@@ -324,21 +357,34 @@ fn Planner.add_leader_if_settled(edit self) {
 
   proof leads_is_an_order(@queue.items())
 
+  prove every candidate in @queue.items() { rest.has(candidate) and queued.has(candidate) }
+  prove every candidate in queued { candidate == queued[0] or rest.has(candidate) }
+  prove every candidate in queued {
+    @queue.items().has(candidate)
+      or candidate == queued[0]
+      or price_of(earlier + [queued[0].ceiling]) + candidate.ceiling.outlet.price > @budget
+  }
+
+  prove not @has_settled_leader()
   prove every people: Population {
     if (old self).agrees_with(people) { @agrees_with(people) }
   } by {
     settled_leader_is_best(people, @for_sale, @budget, earlier, queued)
     ceilings_outlast_a_pick(people, @for_sale, @budget, earlier, queued, @queue.items())
+    greedy.stays_greedy(people, @for_sale, @booked, @budget, earlier, queued[0].ceiling)
+    prove @plan.reach == reach_of(people, names_in(@plan.additions))
   }
 }
 
 // ## Terms for the claims
 
+pub spec fn Planner.has_question(self) -> Bool { @is_booking() or @queue.size > 0 }
+
 // The outlet that the next question is about.
 pub spec fn Planner.leader(self) -> Outlet {
-  require @queue.size > 0
+  require @has_question()
 
-  @queue.items()[0].ceiling.outlet
+  if @is_booking() { @booked[@plan.additions.size] } else { @queue.items()[0].ceiling.outlet }
 }
 
 pub spec fn Planner.has_settled_leader(self) -> Bool {
@@ -348,9 +394,9 @@ pub spec fn Planner.has_settled_leader(self) -> Bool {
 // Whether the leader is yet to be measured on this plan, and nothing that has been beats its
 // ceiling.
 pub spec fn Planner.leader_could_win(self) -> Bool {
-  require @queue.size > 0
+  require @has_question()
 
-  ceiling = @queue.items()[0].ceiling
+  ceiling = if @is_booking() { unmeasured(@leader()).ceiling } else { @queue.items()[0].ceiling }
   times_bought(@plan.additions, ceiling.outlet.name) == 0 and every measurement in @measurements {
     is_current = measurement.plan.size == @plan.additions.size
     (if measurement.outlet.name == ceiling.outlet.name {
@@ -408,6 +454,25 @@ spec fn unmeasured_are_queued(
     }
 }
 
+// Whether the queue has just the outlets that will fit after the booked ones, all with no answer.
+spec fn waits_for_booked(
+  for_sale: [Outlet],
+  booked: [Outlet],
+  budget: Usd,
+  queue: [Candidate],
+) -> Bool {
+  money_left = budget - total_price(booked)
+  (every candidate in queue {
+    outlet = candidate.ceiling.outlet
+    candidate == unmeasured(outlet) and outlet.price <= money_left and not booked.has(outlet)
+  })
+    and every outlet in for_sale {
+      if outlet.price <= money_left and not booked.has(outlet) {
+        any candidate in queue { candidate.ceiling.outlet == outlet }
+      }
+    }
+}
+
 spec fn shows(measurements: [Measurement], plan: [Addition], addition: Addition) -> Bool {
   any measurement in measurements {
     measurement.plan == plan
@@ -443,15 +508,15 @@ spec fn ceilings_were_measured(
 // Whether the plan so far is the right one for these people, and the queue is true of them.
 pub spec fn Planner.agrees_with(self, people: [Person]) -> Bool {
   @plan.reach == reach_of(people, names_in(@plan.additions))
-    and greedy.is_greedy(people, @for_sale, @budget, @plan.additions)
+    and greedy.is_greedy(people, @for_sale, @booked, @budget, @plan.additions)
     and ceilings_hold(people, @for_sale, @plan.additions, @queue.items())
-    and none_is_missing(people, @for_sale, @budget, @plan.additions, @queue.items())
+    and (@is_booking()
+      or none_is_missing(people, @for_sale, @budget, @plan.additions, @queue.items()))
 }
 
 pub spec fn Planner.is_true_answer(self, people: [Person], answer: Answer) -> Bool {
-  @queue.size > 0
-    and answer.people
-      == reach_of(people, names_in(@plan.additions) + [@queue.items()[0].ceiling.outlet.name])
+  @has_question()
+    and answer.people == reach_of(people, names_in(@plan.additions) + [@leader().name])
 }
 
 spec fn ceiling_holds(people: [Person], plan: [Addition], candidate: Candidate) -> Bool {

@@ -1,7 +1,10 @@
 // The lemmas behind the planner's claims.
 part of planner
 
-proof fn leads_is_an_order(queue: [Candidate]) { claim is_strict_weak_order(queue, leads) }
+proof fn leads_is_an_order(queue: [Candidate]) {
+  require every candidate in queue { candidate.ceiling.gain > 0 }
+  claim is_strict_weak_order(queue, leads)
+}
 
 proof fn settled_leader_is_best(
   people: [Person],
@@ -11,6 +14,7 @@ proof fn settled_leader_is_best(
   queue: [Candidate],
 ) {
   require queue.size > 0 and is_heap(queue, leads) and queue[0].measured_at == plan.size
+  require every candidate in queue { candidate.ceiling.gain > 0 }
   require price_of(plan) + queue[0].ceiling.outlet.price <= budget
   require ceilings_hold(people, for_sale, plan, queue)
     and none_is_missing(people, for_sale, budget, plan, queue)
