@@ -122,6 +122,7 @@ pub fn Planner.new(
   prove outlets.all_distinct(outlet => outlet.name)
   prove every outlet in outlets { booked_names.has(outlet.name) == booked.has(outlet) }
   prove waits_for_booked(outlets, booked, budget, candidates)
+  prove every name: Name { times_queued(candidates, name) <= 1 }
   Planner {
     budget,
     for_sale: proof_only(outlets),
@@ -259,6 +260,8 @@ fn Planner.add_booked(edit self, gain: People) {
   }
 
   outlet = @booked[@plan.additions.size]
+  prove @booked.all_distinct(other => other.name) and @for_sale.all_distinct(other => other.name)
+  prove times_bought(@plan.additions, outlet.name) + times_queued(@queue.items(), outlet.name) == 0
   @measurements = proof_only(@measurements + [Measurement { plan: @plan.additions, outlet, gain }])
   @plan.add(Addition { outlet, gain })
 }
@@ -311,6 +314,10 @@ fn Planner.set_leaders_gain(edit self, gain: People) {
   proof leads_is_an_order(rest + [measured])
   spec pushed = measured
   @queue.push(measured, leads)
+  prove every name: Name {
+    times_queued(@queue.items(), name) == times_queued(queued, name)
+  }
+
   prove every candidate in rest { @queue.items().has(candidate) }
   prove @queue.items().has(pushed)
 }
