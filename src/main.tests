@@ -1193,6 +1193,77 @@ test "runs that start together never buy the same answer, apart from their first
   })
 }
 
+// ## Stray answers and the file
+
+fn Servers.give_motor_new_readers_in_fall(edit self) {
+  @later_market = @market.map(old_title => {
+    if old_title.name == "Motor" { title("Motor", 100, 5001, 9001) } else { old_title }
+  })
+}
+
+// The file has one run in 2026-spring, and the server has since moved to 2026-fall.
+fn with_spring_file(scene: fn()) {
+  Peers.give_motor_new_readers_in_fall()
+  Peers.name_editions(["2026-spring", "2026-fall"])
+  with_servers(() => {
+    expect run_command(usual).exit_code == 0
+    Peers.answer_from([:fall])
+    Peers.forget_questions()
+    scene()
+  })
+}
+
+test "a stray answer stops the run, even if the file has its edition's whole plan" {
+  with_spring_file(() => {
+    Peers.answer_from([:fall, :fall, :fall, :spring, :fall])
+    run = run_command(usual)
+    expect run.exit_code == 3 and run.stdout.starts_with("Plan: INCOMPLETE, 0 outlets\n")
+    expect run.stdout.ends_with(
+      "Started again: the edition changed from 2026-fall to 2026-spring\n"
+        + "Answers from the file: 0\nQuestions spent: 5 of 20\n"
+        + "Stopped: the edition changed from 2026-spring to 2026-fall, "
+        + "which is its second change in this run\n"
+    )
+    expect Peers.questions == [["Puzzle"], ["Garden"], ["Daily"], ["Evening"], ["Puzzle"]]
+    expect read_file("kept")?.lines().size == 14
+  })
+}
+
+test "with no question left to confirm an edition, the questions have run out" {
+  with_spring_file(() => {
+    Peers.answer_from([:fall, :fall, :fall, :spring, :fall])
+    run = run_command("--answers kept --budget 350 --questions 4")
+    expect run.exit_code == 1 and run.stdout.starts_with("Plan: INCOMPLETE, 0 outlets\n")
+    expect run.stdout.ends_with(
+      "Answers from the file: 0\nQuestions spent: 4 of 4\nStopped: {ran_out}\n"
+    )
+  })
+}
+
+test "a stray first answer costs two more questions, and the plan is still today's" {
+  (first, restart, questions): (Edition, Str, List<List<Text>>) = each(
+    (:fall, "", [["Puzzle"]]),
+    (
+      :spring,
+      "Started again: the edition changed from 2026-spring to 2026-fall\n",
+      [["Puzzle"], ["Garden"], ["Puzzle"]],
+    ),
+  )
+  with_spring_file(() => {
+    expect run_command(usual).exit_code == 0 and read_file("kept")?.lines().size == 18
+
+    Peers.answer_from([first, :fall])
+    Peers.forget_questions()
+    run = run_command(usual)
+    expect run.exit_code == 0 and names_picked(run) == "Motor Daily Garden Evening"
+    expect run.stdout.ends_with(
+      "Reach: 5,351 people\nCost: $350.00 of $350.00\nSurvey edition: 2026-fall\n{restart}"
+        + "Answers from the file: 8\nQuestions spent: {questions.size} of 20\n"
+    )
+    expect Peers.questions == questions
+  })
+}
+
 // ## Booked outlets
 
 test "the plan begins with a booked outlet, and the rest are picked by what they add to it" {
