@@ -3,7 +3,7 @@ import io
 import ./answer_file { AnswerFile }
 import ./answers { has_answer, has_no_guess, is_worth_asking, outlets_unanswered, was_measured }
 import ./audience { Audience, Count, NoAnswer, questions_sent }
-import ./editions { all_from, changed_twice, editions_seen, all_but_last_from }
+import ./editions { agreed_edition, all_from, changed_twice, editions_seen, all_but_last_from }
 import ./greedy { Person, Population, is_complete, is_greedy, names_in, reach_of }
 import ./outlets {
   Dollars, Name, Outlet, follows_booking, gain_sum, has_no_name_twice, is_bookable, price_of,
@@ -197,14 +197,18 @@ pub fn build(
       and kept != bought
   }
 
-  // The first question is bought, if any may be. After that, the file is searched for an answer
-  // from the latest edition, and `obtain` only buys one that isn't there.
+  // If any question may be bought, the file is searched just when the last two answers agree on
+  // their edition, and for an answer from that one. The file's last answer comes before the run's
+  // first. `obtain` only buys an answer that isn't found.
   claim before obtain(_, searched, known, _) {
+    last_in_file = (old file)?.kept.last_edition
     (searched is none) == (old file is none)
-      and (last obtain returned got and known == got.answer.edition
-        or (obtain never called
-          and known
-            == if old audience.allowance == 0 { (old file)?.kept.last_edition } else { none }))
+      and known
+        == if old audience.allowance == 0 {
+          last_in_file
+        } else {
+          agreed_edition(last_in_file, editions_seen())
+        }
   }
 
   // Each bought answer is in the file before anything more is asked, and when the run ends, unless
@@ -336,8 +340,12 @@ fn attempt(
 
   claim before obtain(_, searched, known, _) {
     (searched is none) == (old file is none)
-      and (last obtain returned got and known == got.answer.edition
-        or (obtain never called and known == edition))
+      and known
+        == if old audience.allowance == 0 {
+          edition
+        } else {
+          agreed_edition(edition else (old file)?.kept.last_edition, editions_seen())
+        }
   }
 
   claim before obtain(_, _, _, _) { old file is none or bought_answers_were_kept() }

@@ -24,3 +24,12 @@ pub spec fn all_but_last_from(edition: Name?, latest: Name?, editions: [Name?]) 
     and editions[editions.size - 1] == latest
     and all_from(edition, editions[..editions.size - 1])
 }
+
+// The edition of the latest answer, if the one before it was from that edition too. `earlier` is
+// the edition of the answer that came before all of these.
+pub spec fn agreed_edition(earlier: Name?, editions: [Name?]) -> Name? {
+  if editions.size == 0 { return none }
+  latest = editions[editions.size - 1]
+  previous = if editions.size == 1 { earlier } else { editions[editions.size - 2] }
+  if previous == latest { latest } else { none }
+}

@@ -1068,12 +1068,13 @@ fn forecast(
   allowance: Int,
 ) -> Forecast {
   var edition = if allowance == 0 { file.last()?.edition } else { none }
-  var bought = List<Bought>(), from_file = 0, at = 0
+  var bought = List<Bought>(), from_file = 0, at = 0, must_buy = false
   while due[Int(edition else editions[0])].get(at) is some(names) {
     at += 1
-    if (file + bought).any(
-      kept => kept.edition == edition and Set.of(kept.names) == Set.of(names)
-    ) {
+    if not must_buy
+        and (file + bought).any(
+          kept => kept.edition == edition and Set.of(kept.names) == Set.of(names)
+        ) {
       from_file += 1
       continue
     }
@@ -1083,6 +1084,7 @@ fn forecast(
     }
 
     today = editions[min(bought.size, editions.size - 1)]
+    must_buy = (edition else file.last()?.edition) is some(previous) and previous != today
     bought.push(Bought { edition: today, names })
     if edition is not none and edition != today { at = 0 }
     edition = today
@@ -1095,7 +1097,7 @@ fn Servers.count_other_readers_in_fall(edit self) {
   for edit title in @later_market { title.readers = title.readers.map(reader => reader * 3 % 7) }
 }
 
-test "over any runs, only what the file lacks is bought, and each plan is as it is with no file" (
+test "over any runs, no more is bought than has to be, and each plan is as it is with no file" (
   sketches: Sketches,
   reruns: Reruns,
 ) {
@@ -1261,6 +1263,48 @@ test "a stray first answer costs two more questions, and the plan is still today
         + "Answers from the file: 8\nQuestions spent: {questions.size} of 20\n"
     )
     expect Peers.questions == questions
+  })
+}
+
+type EarlierRuns = List<Edition> where 1 <= it.size <= 3
+
+test "wherever one stray answer comes, a complete plan is today's" (
+  sketches: Sketches,
+  budget: Budget,
+  earlier_runs: EarlierRuns,
+  choices: Choices,
+) {
+  Peers.sell(markets.market_of(sketches))
+  Peers.count_other_readers_in_fall()
+  booked = markets.booking_of(Peers.market, each([], choices), budget)
+  command = "--answers kept {booking_options(booked)}--budget 0.{budget.zero_pad(2)} --questions 99"
+
+  with_servers(() => {
+    for edition in earlier_runs {
+      Peers.answer_from([edition])
+      expect run_command(command).exit_code == 0
+    }
+
+    contents = read_file("kept") else panic("a run creates its file")
+    for stray_at in 0..4 {
+      write_file("kept", contents)
+      Peers.answer_from(List.filled(stray_at, Edition.fall) + [:spring, :fall])
+      Peers.forget_questions()
+      run = run_command(command)
+      if run.exit_code != 0 {
+        expect 0 < stray_at and run.exit_code == 3 and run.stderr.contains("second change")
+        continue
+      }
+
+      // Nothing shows that a first answer is stray if it's from the file's last edition, or if the
+      // plan needs no other.
+      passes_for_today = stray_at == 0
+        and Peers.charged == 1
+        and (earlier_runs.last() == :spring or run.stdout.contains("from the file: 0\n"))
+      expect run.stdout.contains("Survey edition: spring") == passes_for_today
+      market = if passes_for_today { Peers.market } else { Peers.later_market }
+      expect_plan_printed(run, market, budget, booked)
+    }
   })
 }
 
