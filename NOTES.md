@@ -24,12 +24,17 @@
    booked, if fewer questions are left than affordable outlets with no answer yet. That's the only
    time that my allowance is blamed while a question is left, and the numbers that I'm given are true.
 9. The report alone tells me whether the plan is complete, and if not, why.
-10. Apart from a run's first question, I never pay for one that my file answers in the plan's edition.
-11. While the server's answers are true, a file never changes a complete plan.
+10. I never pay for a question that my file answers in the plan's edition, apart from a run's first,
+    and the one after an answer from a different edition (rule 14).
+11. While the server's answers are true, a file never changes an edition's complete plan. Nor does it
+    let one stray answer choose the edition, unless that's the run's first answer and is from the
+    file's last edition.
 12. However a run is stopped or killed, my file still works, and lacks at most the answer that was
     under way.
 13. A complete plan begins with every outlet that I booked, in my order. An incomplete one has no
     other outlet until it has all of those.
+14. After an answer from a different edition, my file is only used once the next answer agrees on that
+    edition. For a run's first answer, the one before it is the file's last.
 
 ## Other rules
 - SPEC.md's "saved" questions are those that weren't asked. Only `--answers` keeps anything between
@@ -73,8 +78,8 @@
 - A power cut may leave zeros in the last line, up to the end of the file or of a 512-byte sector.
   For rule 12, that line counts as cut short where they begin.
 - The file is opened before the prices are fetched, and has to be writable even with `--questions 0`.
-- A run's first answer is added to the file even if it's there already. So is one that shows a second
-  change of edition.
+- A bought answer is added to the file even if it's there already, or shows a second change of edition.
+- A bought answer is compared with the file's count even while rule 14 keeps the file from answering.
 - A bought answer that disagrees with the file or can't be written stops the run at once, so if it's
   from a new edition, the plan isn't started again.
 - An answer that can't be written still settles its outlet, and the plan is INCOMPLETE even if that

@@ -354,6 +354,9 @@ fn attempt(
     or result.ending is :not_kept(_)
     or bought_answers_were_kept()
 
+  // Any one answer may be a stray, so the file isn't used until two in a row agree on the edition.
+  // With no question to check it by, the edition is taken as it's given.
+  var file_edition = if audience.allowance == 0 { edition } else { none }
   var planner = Planner.new(outlets, booked, budget, edition)
   while planner.question() is some(names) {
     invariant audience.spent == old audience.spent + questions_sent()
@@ -362,6 +365,16 @@ fn attempt(
 
     invariant all_from(planner.plan.edition, editions_seen())
     invariant planner.plan.edition == edition or (edition is none and editions_seen().size > 0)
+    invariant editions_seen().size > 0 or identical(file?.kept, (old file)?.kept)
+    invariant editions_seen().size > 0 or planner.plan.edition == edition
+    invariant audience.allowance > 0 or planner.plan.edition == edition
+    invariant file_edition
+      == if audience.allowance == 0 {
+        edition
+      } else {
+        agreed_edition(edition else (old file)?.kept.last_edition, editions_seen())
+      }
+
     invariant every measurement in planner.measurements {
       was_measured(planner.plan.edition, measurement.plan, measurement.outlet, measurement.gain)
     }
@@ -423,14 +436,12 @@ fn attempt(
     }
 
     candidate = names[names.size - 1]
-    Obtained { answer, is_bought } = obtain(
-      edit audience,
-      edit file,
-      planner.plan.edition,
-      names,
-    ) catch e {
+    Obtained { answer, is_bought } = obtain(edit audience, edit file, file_edition, names) catch e {
       return Outcome { plan: planner.plan, ending: :unanswered(candidate, e) }
     }
+
+    previous_edition = planner.plan.edition else file?.kept.last_edition
+    file_edition = if previous_edition == answer.edition { answer.edition } else { none }
 
     if file?.kept.count_for(answer.edition, names) is some(kept) and kept != answer.people {
       return Outcome {

@@ -6,7 +6,7 @@ import ./planner { Answer }
 
 pub data Obtained { answer: Answer, is_bought: Bool }
 
-// Only the server knows today's edition, so the file isn't used until the plan has one.
+// `edition` is the one that the file may answer in. With none, the answer is bought.
 pub fn obtain(
   edit audience: Audience,
   edit file: AnswerFile?,
