@@ -16,9 +16,10 @@ type Edition = spring | fall | winter
 shared type Servers {
   market: List<Title> = newsstand(),
   later_market: List<Title> = fall_market(),
-  editions: List<Edition> = [:spring],   // for each question in turn, and the last for all the rest
+  editions: List<Edition> = [:spring],  // for each question in turn, and the last for all the rest
   wrong_answers: Map<Int, Int> = Map(),  // by the question's number
-  edition_suffix: Text = "",             // added to each edition's name
+  replies: Map<Int, FakeResponse> = Map(),  // sent in place of answers, by the question's number
+  edition_suffix: Text = "",  // added to each edition's name
   edition_names: List<Text> = ["spring", "fall", "winter"],
   held_back: Int = 0,  // the question whose answer takes 5 s
   household: Int = 1,  // how many people each reader stands for
@@ -51,6 +52,8 @@ Servers is Peers {
     edition = @editions[min(@charged, @editions.size - 1)]
     @charged += 1
     @questions.push(asked.outlets)
+    if @replies.get(@charged) is some(reply) { return reply }
+
     market = if edition is :spring { @market } else { @later_market }
     readers = markets.people_reached(market, asked.outlets)
     people = @wrong_answers.get(@charged) else (readers * @household)
@@ -91,6 +94,10 @@ fn Servers.hold_back(edit self, question: Int) { @held_back = question }
 
 fn Servers.answer_wrongly(edit self, question: Int, people: Int) {
   @wrong_answers[question] = people
+}
+
+fn Servers.reply_with(edit self, question: Int, status: Int, take body: Text) {
+  @replies[question] = FakeResponse { status, body }
 }
 
 fn with_servers(without: Str = "", scene: fn()) {
@@ -1305,6 +1312,43 @@ test "wherever one stray answer comes, a complete plan is today's" (
       market = if passes_for_today { Peers.market } else { Peers.later_market }
       expect_plan_printed(run, market, budget, booked)
     }
+  })
+}
+
+// ## Replies that aren't finished
+
+test "a reply that's pending, partial or an error stops the run, and stays out of the file" {
+  pending = `{"edition": "2026-fall", "people": 0, "status": "pending"}`
+  (status, body, reason): (Int, Text, Text) = each(
+    (202, pending, "the reply's status was 202, so it isn't finished"),
+    (206, pending, "the reply's status was 206, so it isn't finished"),
+    (
+      200,
+      `{"edition": "2026-fall", "people": 0, "error": "try later"}`,
+      "the reply reported an error",
+    ),
+    (200, `{"error": "placeholder-token has expired"}`, "the reply reported an error"),
+  )
+  Peers.reply_with(3, status, body)
+  with_sample_market(() => {
+    run = run_command(usual)
+    expect run.exit_code == 3 and run.stdout.starts_with("Plan: INCOMPLETE, 0 outlets\n")
+    expect run.stdout.ends_with(
+      "Questions spent: 3 of 20 (1 got no answer, but may have been charged for)\n"
+        + "Stopped: the audience server gave no answer about Daily: {reason}\n"
+    )
+    expect read_file("kept") == first_answers(2)
+    expect run_command(usual) == CommandResult { stdout: sample_report(1, 8) }
+  })
+}
+
+test "a 201 with a null error is an answer" {
+  for at, line in full_file.lines() {
+    Peers.reply_with(at + 1, 201, line.replace("}", `,"error":null}`))
+  }
+
+  with_sample_market(() => {
+    expect run_command(usual) == CommandResult { stdout: sample_report(0, 9) }
   })
 }
 
