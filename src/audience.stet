@@ -67,9 +67,12 @@ pub fn Audience.ask(edit self, outlets: [Name]) -> Answer {
 
   claim web.Client.send.calls.size <= 4
 
-  // The answer is what the last reply says.
+  // The answer is what the last reply says, and that wasn't pending or partial.
   claim if succeeds {
-    last web.Client.send returned :response(response) and response.ok() and says(response, result)
+    last web.Client.send returned :response(response)
+      and response.ok()
+      and response.status is not 202 | 206
+      and says(response, result)
   }
 
   var retries = backoff.Backoff.new(max_attempts: 4, first_delay: 500ms)

@@ -69,8 +69,46 @@ test "a refusal or an unreadable answer isn't paid for twice" {
     web.reply(200, `{"edition":"","people":70}`),
     web.reply(200, `{"edition":"spring","people":-1}`),
   )
+  expect_paid_once_for_nothing(reply)
+}
+
+fn expect_paid_once_for_nothing(reply: web.SendResult) {
   outcome = ask_with(9, [reply, web.reply(200, good_answer)])
   expect outcome.failure is some(:server_failed(_)) and outcome.spent == 1
+}
+
+test "a success is an answer just if it's finished and reports no error, and is paid for once" {
+  harmless: [Str] = [
+    "",
+    `,"error":null`,
+    `, "error" : false `,
+    `,"error":""`,
+    `,"errors":"x"`,
+    `,"note":{"error":"x"}`,
+  ]
+  errors: [Str] = [`"try later"`, `" "`, `"null"`, `"false"`, "true", "0", "503", "[]", "\{}"]
+  reports = errors.map(error => `,"error":` + error) + [`,"\u0065rror":1`, `,"error":1,"error":""`]
+
+  for status in 200..300 {
+    if status == 204 { continue }  // It has no body.
+    for fields in harmless.map(Text) + reports {
+      reply = web.reply(u16(status), good_answer.replace("}", "{fields}}"))
+      if status is not 202 | 206 and harmless.has(fields) {
+        expect ask_with(9, [reply]) == Outcome { people: 70, failure: none, spent: 1, requests: 1 }
+      } else {
+        expect_paid_once_for_nothing(reply)
+      }
+    }
+  }
+}
+
+test "a pending or partial reply isn't paid for again even if its body breaks off" {
+  expect_paid_once_for_nothing(:truncated(each(202, 206), each(:ended_early, :timed_out)))
+}
+
+test "a refusal that may pass is still tried again if it reports an error" {
+  busy = web.reply(each(429, 503), `{"error":"try later"}`)
+  expect ask_with(9, [busy, web.reply(200, good_answer)]).people == 70
 }
 
 test "the next try waits as long as the server asks" {
