@@ -35,6 +35,7 @@
     other outlet until it has all of those.
 14. After an answer from a different edition, my file is only used once the next answer agrees on that
     edition. For a run's first answer, the one before it is the file's last.
+15. Only a finished answer gets into my plan or my file.
 
 ## Other rules
 - SPEC.md's "saved" questions are those that weren't asked. Only `--answers` keeps anything between
@@ -57,6 +58,8 @@
 - A question is tried up to four times, for 10 s each, after a lost reply, one that's shorter than
   it said, or a 408, 429, 500, 502, 503 or 504. Retry-After is obeyed, up to a day. Any other failure
   stops the run, even a refusal of one outlet, since that outlet might have been the next pick.
+- A 202 or a 206 isn't tried again even if its body breaks off. An `error` field only matters in a
+  success, so a 429 or a 503 that has one is still tried again. The error's own words are never shown.
 - A retry needs only one question left, even if that's too few to settle an outlet.
 - A reply with no stated length that isn't whole JSON stops the run, and isn't asked for again.
 - An answer stops the run if a gain grew, or if some outlets reach fewer people than a part of them

@@ -5,6 +5,7 @@ import tasks
 import web
 import ./outlets { Name }
 import ./planner { Answer }
+import ./replies { is_unfinished, refuse_unfinished }
 
 pub type Count = Int where it >= 0, "can't be negative"
 
@@ -81,7 +82,10 @@ pub fn Audience.ask(edit self, outlets: [Name]) -> Answer {
 
     reply = @send_once(outlets)
     if reply is :response(response) and response.ok() {
-      answer = response.parse_json<Answer>() catch e {
+      answer = {
+        refuse_unfinished(response)
+        response.parse_json<Answer>()
+      } catch e {
         fail NoAnswer.server_failed(e.operator_message())
       }
 
@@ -122,7 +126,8 @@ fn may_pass(reply: web.SendResult) -> Bool {
   match reply {
     :response(response) => response.status is 408 | 429 | 500 | 502 | 503 | 504
     :not_sent(reason) => not reason.is_lasting()
-    :lost(_) | :timed_out | :truncated(..) => true
+    :truncated(status, _) => not is_unfinished(status)
+    :lost(_) | :timed_out => true
     :too_large(..) | :invalid(_) | :canceled(_) => false
   }
 }
