@@ -24,6 +24,20 @@ test "a list that can't be trusted is refused" {
   expect quote_of(entries) fails error.Error { .. }
 }
 
+test "a list that's pending, partial or an error is refused" {
+  reply = each(
+    web.reply(202, `{"outlets":[],"status":"pending"}`),
+    web.reply(206, `{"outlets":[{"name":"a","price":1}]}`),
+    web.reply(200, `{"outlets":[],"error":"try later"}`),
+  )
+  expect quote_from([reply, web.reply(200, `{"outlets":[]}`)]) fails error.Error { .. }
+}
+
+test "any other success gives the list" {
+  reply = web.reply(each(200, 201, 203), `{"outlets":[{"name":"a","price":1}],"error":null}`)
+  expect quote_from([reply]) == [Outlet { name: "a", price: 1 }]
+}
+
 test "a busy server is asked again" {
   expect quote_from([web.reply(503), web.reply(200, `{"outlets":[]}`)]).is_empty()
 }
