@@ -4,6 +4,7 @@ import json { Json }
 import settings
 import web
 import ./outlets { Name, Outlet, has_no_name_twice }
+import ./replies { refuse_unfinished }
 
 pub type Prices { api: web.Client }
 
@@ -20,14 +21,28 @@ PriceList is Json
 pub fn Prices.quote(self) -> List<Outlet> {
   claim if succeeds { has_no_name_twice(result) }
   claim if succeeds {
-    last web.Client.get_json<PriceList> returned list and result == list.outlets
+    last web.Client.request returned response
+      and response.status is not 202 | 206
+      and last web.Response.parse_json<PriceList>(parsed) returned list
+      and identical(parsed, response)
+      and result == list.outlets
   }
 
   // It only reads, so it can't put a question behind the count's back.
-  claim before web.Client.get_json<PriceList>(_, path) { path == "/prices" }
-  claim never uses network except [web.Client.get_json]
+  claim before web.Client.request(_, path, request) {
+    path == "/prices" and request.method == "GET"
+  }
 
-  list = @api.get_json<PriceList>("/prices")
+  claim never uses network except [web.Client.request]
+
+  reply = @api.request("/prices", web.Request {
+    headers: [("accept", "application/json")],
+    decompress: true,
+    allow_close_delimited: true,
+  })
+
+  refuse_unfinished(reply)
+  list = reply.parse_json<PriceList>()
   var names = Set<Name>()
   for at, outlet in list.outlets {
     invariant every name: Name {
