@@ -82,6 +82,18 @@ def test_broken_json_with_no_stated_length_stops_the_run():
     assert picks_in(result.stdout) == [("Daily", 1000)], result
 
 
+def test_https_with_no_stated_length_and_no_close_notify():
+    result, charged = plan(servers.SAMPLE, 350, 20, https=True, states_length=False)
+    assert (result.returncode, charged) == (0, 9), (result, charged)
+    assert result.stdout.endswith("Questions spent: 9 of 20\n"), result
+    assert picks_in(result.stdout) == plan_by_asking_everything(servers.SAMPLE, 350)[0], result
+
+    result, charged = plan(servers.SAMPLE, 350, 20, https=True, states_length=False, cut_short_on=range(1, 21))
+    assert (result.returncode, charged) == (3, 1), (result, charged)
+    assert result.stdout.startswith("Plan: INCOMPLETE, 0 outlets\n"), result
+    assert "Questions spent: 1 of 20 (1 got no answer" in result.stdout, result
+
+
 def test_lost_output_still_tells_the_questions_spent():
     with open("/dev/full", "w") as full:
         result, _ = plan(servers.SAMPLE, 350, 20, stdout=full)
@@ -191,6 +203,7 @@ test_a_dropped_connection_is_counted()
 test_a_lost_reply_is_asked_for_again_before_the_run_gives_up()
 test_a_reply_that_breaks_off_is_counted_and_not_used()
 test_broken_json_with_no_stated_length_stops_the_run()
+test_https_with_no_stated_length_and_no_close_notify()
 test_lost_output_still_tells_the_questions_spent()
 test_a_large_market()
 test_many_booked_outlets()

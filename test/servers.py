@@ -2,11 +2,14 @@
 
     python3 test/servers.py PROGRAM --budget 350 --questions 20
 """
+import functools
 import http.server
 import json
 import os
+import ssl
 import subprocess
 import sys
+import tempfile
 import threading
 
 
@@ -29,12 +32,31 @@ SAMPLE = {
 }
 
 
-def run(command, market, hang_up_on=(), cut_short_on=(), states_length=True, before_reply=None, **options):
+@functools.cache
+def certificate():
+    """Returns a temporary file that has a key and a certificate for 127.0.0.1."""
+    request = "req -x509 -newkey rsa:2048 -nodes -keyout - -subj /CN=127.0.0.1 -addext subjectAltName=IP:127.0.0.1"
+    file = tempfile.NamedTemporaryFile()
+    subprocess.run(["openssl", *request.split()], stdout=file, stderr=subprocess.DEVNULL, check=True)
+    return file
+
+
+def run(
+    command,
+    market,
+    hang_up_on=(),
+    cut_short_on=(),
+    states_length=True,
+    before_reply=None,
+    https=False,
+    **options,
+):
     """Runs the command against the market, and returns its result and the questions charged for.
 
     The questions whose numbers are in `hang_up_on` are charged for, but get no reply. Those in
     `cut_short_on` get a 200 whose body breaks off. Without `states_length`, a reply ends when its
-    connection closes. `before_reply` is called with each question's number.
+    connection closes, which with `https` is without TLS's close_notify. `before_reply` is called
+    with each question's number.
     """
     charged = 0
 
@@ -73,9 +95,14 @@ def run(command, market, hang_up_on=(), cut_short_on=(), states_length=True, bef
             pass
 
     with http.server.ThreadingHTTPServer(("127.0.0.1", 0), Handler) as server:
-        threading.Thread(target=server.serve_forever, daemon=True).start()
-        url = f"http://127.0.0.1:{server.server_port}"
+        url = f"{'https' if https else 'http'}://127.0.0.1:{server.server_port}"
         settings = {"PRICES_URL": url, "AUDIENCE_URL": url, "AUDIENCE_TOKEN": "placeholder-token"}
+        if https:
+            settings["SSL_CERT_FILE"] = certificate().name
+            context = ssl.SSLContext(ssl.PROTOCOL_TLS_SERVER)
+            context.load_cert_chain(certificate().name)
+            server.socket = context.wrap_socket(server.socket, server_side=True)
+        threading.Thread(target=server.serve_forever, args=[0.05], daemon=True).start()
         result = subprocess.run(command, env={**os.environ, **settings}, text=True, **options)
         server.shutdown()
     return result, charged
