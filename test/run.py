@@ -1,5 +1,6 @@
 #!/usr/bin/env python3
 # Tests the built program, $PROGRAM, over real sockets and on a large market.
+import itertools
 import json
 import os
 import pathlib
@@ -92,6 +93,34 @@ def test_https_with_no_stated_length_and_no_close_notify():
     assert (result.returncode, charged) == (3, 1), (result, charged)
     assert result.stdout.startswith("Plan: INCOMPLETE, 0 outlets\n"), result
     assert "Questions spent: 1 of 20 (1 got no answer" in result.stdout, result
+
+
+# Whether to use https, and how the server ends a connection.
+CLOSES = [
+    (False, servers.close_plainly),
+    (False, servers.reset),
+    (True, servers.close_plainly),
+    (True, servers.close_with_notify),
+    (True, servers.reset),
+]
+
+
+def test_only_a_finished_answer_is_used_and_it_is_paid_for_once_however_its_connection_closes():
+    body = b'{"edition": "2026-fall", "people": 1300}'
+    framings = [
+        b"\r\n%s" % body,
+        b"Content-Length: %d\r\n\r\n%s" % (len(body), body),
+        b"Transfer-Encoding: chunked\r\n\r\n%x\r\n%s\r\n0\r\n\r\n" % (len(body), body),
+    ]
+    for (https, close), framing in itertools.product(CLOSES, framings):
+        whole = b"HTTP/1.1 200 OK\r\nConnection: close\r\n" + framing
+
+        # Without its last five bytes, a reply has broken JSON, or lacks just the chunk that ends it.
+        is_seen_to_break = framing != framings[0] or close == servers.reset
+        for reply, expected in [(whole, (0, 9)), (whole[:-5], (0, 10) if is_seen_to_break else (3, 7))]:
+            result, charged = plan(servers.SAMPLE, 350, 20, https=https, raw_replies={7: reply}, close=close)
+            assert (result.returncode, charged) == expected, (https, close.__name__, reply, charged, result)
+            assert f"Reach: {'1,650' if result.returncode == 0 else '1,000'} people" in result.stdout, result
 
 
 def test_lost_output_still_tells_the_questions_spent():
@@ -204,6 +233,7 @@ test_a_lost_reply_is_asked_for_again_before_the_run_gives_up()
 test_a_reply_that_breaks_off_is_counted_and_not_used()
 test_broken_json_with_no_stated_length_stops_the_run()
 test_https_with_no_stated_length_and_no_close_notify()
+test_only_a_finished_answer_is_used_and_it_is_paid_for_once_however_its_connection_closes()
 test_lost_output_still_tells_the_questions_spent()
 test_a_large_market()
 test_many_booked_outlets()

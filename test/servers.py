@@ -2,11 +2,14 @@
 
     python3 test/servers.py PROGRAM --budget 350 --questions 20
 """
+import contextlib
 import functools
 import http.server
 import json
 import os
+import socket
 import ssl
+import struct
 import subprocess
 import sys
 import tempfile
@@ -41,6 +44,20 @@ def certificate():
     return file
 
 
+def close_plainly(connection):
+    """Over https, this sends no close_notify."""
+    connection.shutdown(socket.SHUT_WR)
+
+
+def close_with_notify(connection):
+    connection.unwrap()
+
+
+def reset(connection):
+    connection.setsockopt(socket.SOL_SOCKET, socket.SO_LINGER, struct.pack("ii", 1, 0))
+    os.close(connection.detach())
+
+
 def run(
     command,
     market,
@@ -49,6 +66,8 @@ def run(
     states_length=True,
     before_reply=None,
     https=False,
+    raw_replies={},
+    close=close_plainly,
     **options,
 ):
     """Runs the command against the market, and returns its result and the questions charged for.
@@ -56,7 +75,8 @@ def run(
     The questions whose numbers are in `hang_up_on` are charged for, but get no reply. Those in
     `cut_short_on` get a 200 whose body breaks off. Without `states_length`, a reply ends when its
     connection closes, which with `https` is without TLS's close_notify. `before_reply` is called
-    with each question's number.
+    with each question's number. A question whose number is in `raw_replies` gets those bytes, and
+    then `close` is called with its connection.
     """
     charged = 0
 
@@ -75,6 +95,12 @@ def run(
                 before_reply(charged)
             if charged in hang_up_on:
                 self.close_connection = True
+                return
+            if charged in raw_replies:
+                self.close_connection = True
+                with contextlib.suppress(OSError):  # The program may close first.
+                    self.wfile.write(raw_replies[charged])
+                    close(self.connection)
                 return
 
             audience = 0
