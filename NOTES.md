@@ -35,7 +35,8 @@
     other outlet until it has all of those.
 14. After an answer from a different edition, my file is only used once the next answer agrees on that
     edition. For a run's first answer, the one before it is the file's last.
-15. Only a finished answer gets into my plan or my file.
+15. Only a finished answer gets into my plan or my file, and I don't pay for it again because of how
+    its connection closed.
 
 ## Other rules
 - SPEC.md's "saved" questions are those that weren't asked. Only `--answers` keeps anything between
@@ -61,7 +62,9 @@
 - A 202 or a 206 isn't tried again even if its body breaks off. An `error` field only matters in a
   success, so a 429 or a 503 that has one is still tried again. The error's own words are never shown.
 - A retry needs only one question left, even if that's too few to settle an outlet.
-- A reply with no stated length that isn't whole JSON stops the run, and isn't asked for again.
+- A reply with no stated length that isn't whole JSON stops the run, and isn't asked for again, over
+  https too, with or without close_notify. But if its connection was reset, or stayed open for the
+  whole 10 s, it counts as lost. Whole JSON with no stated length is an answer even after a reset.
 - An answer stops the run if a gain grew, or if some outlets reach fewer people than a part of them
   did, even by one person. So the audience server mustn't round its counts.
 - The plan is still printed after a contradiction, with the warning, whichever edition had it.

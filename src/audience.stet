@@ -5,7 +5,7 @@ import tasks
 import web
 import ./outlets { Name }
 import ./planner { Answer }
-import ./replies { is_unfinished, refuse_unfinished }
+import ./replies { is_unfinished, read_body, refuse_unfinished }
 
 pub type Count = Int where it >= 0, "can't be negative"
 
@@ -61,7 +61,7 @@ pub fn Audience.ask(edit self, outlets: [Name]) -> Answer {
   }
 
   claim before web.Client.send(_, _, _) {
-    every web.Client.send(_, _, _) returned reply {
+    every Audience.send_once(_, _) returned reply {
       not (reply is :response(response) and response.ok())
     }
   }
@@ -70,7 +70,7 @@ pub fn Audience.ask(edit self, outlets: [Name]) -> Answer {
 
   // The answer is what the last reply says, and that wasn't pending or partial.
   claim if succeeds {
-    last web.Client.send returned :response(response)
+    last Audience.send_once returned :response(response)
       and response.ok()
       and response.status is not 202 | 206
       and says(response, result)
@@ -112,14 +112,28 @@ pub fn Audience.ask(edit self, outlets: [Name]) -> Answer {
 fn Audience.send_once(edit self, outlets: [Name]) -> web.SendResult {
   claim web.Http.send.calls.size <= 1
   claim @spent == old @spent + questions_sent()
+  claim if succeeds and result is :response(response) {
+    last web.Client.send returned :response(head) and head.status == response.status
+  }
 
   if tasks.is_canceled() { fail NoAnswer.interrupted }
   if @spent >= @allowance { fail NoAnswer.allowance_spent }
 
   body = json.encode(Question { outlets })
-  reply = @api.send("/reach", web.Request { method: "POST", body: :json(body), effect: :once })
-  if reply is not :not_sent(_) | :invalid(_) { @spent += 1 }
-  reply
+  request = web.Request {
+    method: "POST",
+    body: :json(body),
+    effect: :once,
+    allow_close_delimited: true,
+  }
+
+  var call = @api.open("/reach", request, time_limit: 10s) catch reply {
+    if reply is not :not_sent(_) | :invalid(_) { @spent += 1 }
+    return reply
+  }
+
+  @spent += 1
+  read_body(edit call)
 }
 
 fn may_pass(reply: web.SendResult) -> Bool {

@@ -53,9 +53,16 @@ fn complain(exit: Exit, message: Str) -> u8 {
 }
 
 fn run(options: Options) -> u8 {
-  // The allowance is never exceeded, and there's no other way to put a question.
+  // The allowance is never exceeded, and there's no other way to put a question. `Call.next` and
+  // `Http.close` only take in and end the reply to one that was sent.
   claim audience.questions_sent() <= options.questions
-  claim never uses network except [prices.Prices.quote, web.Client.send]
+  claim never uses network except [
+    prices.Prices.quote,
+    web.Client.open,
+    web.Call.next,
+    web.Http.close,
+  ]
+  claim never uses web.Client.open except [audience.Audience.ask]
   claim never uses web.Client.send except [audience.Audience.ask]
   claim never uses audience.Audience.ask except [campaign.build]
 

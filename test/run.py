@@ -1,5 +1,6 @@
 #!/usr/bin/env python3
 # Tests the built program, $PROGRAM, over real sockets and on a large market.
+import codecs
 import itertools
 import json
 import os
@@ -109,6 +110,7 @@ def test_only_a_finished_answer_is_used_and_it_is_paid_for_once_however_its_conn
     body = b'{"edition": "2026-fall", "people": 1300}'
     framings = [
         b"\r\n%s" % body,
+        b"\r\n%s" % (codecs.BOM_UTF8 + body),
         b"Content-Length: %d\r\n\r\n%s" % (len(body), body),
         b"Transfer-Encoding: chunked\r\n\r\n%x\r\n%s\r\n0\r\n\r\n" % (len(body), body),
     ]
@@ -116,7 +118,7 @@ def test_only_a_finished_answer_is_used_and_it_is_paid_for_once_however_its_conn
         whole = b"HTTP/1.1 200 OK\r\nConnection: close\r\n" + framing
 
         # Without its last five bytes, a reply has broken JSON, or lacks just the chunk that ends it.
-        is_seen_to_break = framing != framings[0] or close == servers.reset
+        is_seen_to_break = not framing.startswith(b"\r\n") or close == servers.reset
         for reply, expected in [(whole, (0, 9)), (whole[:-5], (0, 10) if is_seen_to_break else (3, 7))]:
             result, charged = plan(servers.SAMPLE, 350, 20, https=https, raw_replies={7: reply}, close=close)
             assert (result.returncode, charged) == expected, (https, close.__name__, reply, charged, result)
