@@ -1,6 +1,7 @@
 #!/usr/bin/env python3
 # Tests the built program, $PROGRAM, over real sockets and on a large market.
 import codecs
+import concurrent.futures
 import itertools
 import json
 import os
@@ -125,6 +126,33 @@ def test_only_a_finished_answer_is_used_and_it_is_paid_for_once_however_its_conn
             assert f"Reach: {'1,650' if result.returncode == 0 else '1,000'} people" in result.stdout, result
 
 
+def expect_each_wait(refusals, seconds):
+    """Makes each refusal the seventh reply of a run, and expects a wait and then the usual plan."""
+
+    def expect_wait(refusal):
+        status, rest, https, close = refusal
+        reply, times = b"HTTP/1.1 %d Busy\r\nRetry-After: %d\r\n%s" % (status, seconds, rest), []
+        faults = {"https": https, "raw_replies": {7: reply}, "close": close}
+        result, charged = plan(servers.SAMPLE, 350, 20, before_reply=lambda _: times.append(time.monotonic()), **faults)
+        assert (result.returncode, charged) == (0, 10) and times[7] - times[6] >= seconds, (refusal, times, result)
+        assert "Questions spent: 10 of 20 (1 got no answer" in result.stdout, result
+        assert picks_in(result.stdout) == plan_by_asking_everything(servers.SAMPLE, 350)[0], result
+
+    servers.certificate()  # The runs share one.
+    with concurrent.futures.ThreadPoolExecutor(30) as pool:
+        list(pool.map(expect_wait, refusals))
+
+
+SHORT_BODY = b"Content-Length: 9\r\n\r\nslow"
+BROKEN_CHUNK = b"Transfer-Encoding: chunked\r\n\r\n9\r\nslow"
+NO_LENGTH = b"\r\nslow"
+
+
+def test_retry_after_is_obeyed_if_the_body_breaks_off():
+    bodies = [(SHORT_BODY, False), (BROKEN_CHUNK, False), (NO_LENGTH, True)]
+    expect_each_wait([(429, body, https, servers.close_plainly) for body, https in bodies], 6)
+
+
 def test_lost_output_still_tells_the_questions_spent():
     with open("/dev/full", "w") as full:
         result, _ = plan(servers.SAMPLE, 350, 20, stdout=full)
@@ -236,6 +264,7 @@ test_a_reply_that_breaks_off_is_counted_and_not_used()
 test_broken_json_with_no_stated_length_stops_the_run()
 test_https_with_no_stated_length_and_no_close_notify()
 test_only_a_finished_answer_is_used_and_it_is_paid_for_once_however_its_connection_closes()
+test_retry_after_is_obeyed_if_the_body_breaks_off()
 test_lost_output_still_tells_the_questions_spent()
 test_a_large_market()
 test_many_booked_outlets()
