@@ -578,6 +578,21 @@ test "a wait that the server asks for is announced" {
   })
 }
 
+test "a refusal's wait is obeyed even if its body stalls" {
+  with_servers(() => {
+    set_peer_behavior("audience", Behavior {
+      response: :status(each(408, 429, 500, 502, 503, 504)),
+      headers: [("retry-after", "90")],
+      body: "slow",
+      send_duration: each(0s, 1h),
+    })
+
+    start = Clock.now()
+    run = run_command("--budget 60 --questions 2")
+    expect run.stdout.contains("spent: 2 of 2 (2 got no answer") and Clock.now() - start >= 90s
+  })
+}
+
 test "a server that's down costs no questions" {
   with_servers(() => {
     set_peer("audience", :down)

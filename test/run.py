@@ -153,6 +153,24 @@ def test_retry_after_is_obeyed_if_the_body_breaks_off():
     expect_each_wait([(429, body, https, servers.close_plainly) for body, https in bodies], 6)
 
 
+def test_any_refusal_that_is_tried_again_gets_its_wait_however_its_body_ends():
+    bad_chunk = b"Transfer-Encoding: chunked\r\n\r\nslow\r\n"
+    bodies = [SHORT_BODY, BROKEN_CHUNK, bad_chunk, NO_LENGTH]
+    refusals = [(429, body, https, close) for body in bodies for https, close in CLOSES]
+
+    # Even a 404 is tried again if it's shorter than it said.
+    refusals += [(status, SHORT_BODY, False, servers.close_plainly) for status in [404, 408, 500, 502, 503, 504]]
+    expect_each_wait(refusals, 2)
+
+
+def test_a_reply_that_is_too_large_stops_the_run():
+    body = b'{"edition": "2026-fall", "people": 20}'.ljust(17_000_000)
+    for status, header in itertools.product([200, 404], [b"", b"Content-Length: %d\r\n" % len(body)]):
+        reply = b"HTTP/1.1 %d Large\r\n%s\r\n%s" % (status, header, body)
+        result, charged = plan(servers.SAMPLE, 350, 20, raw_replies={1: reply})
+        assert (result.returncode, charged) == (3, 1), (status, header, result)
+
+
 def test_lost_output_still_tells_the_questions_spent():
     with open("/dev/full", "w") as full:
         result, _ = plan(servers.SAMPLE, 350, 20, stdout=full)
@@ -265,6 +283,8 @@ test_broken_json_with_no_stated_length_stops_the_run()
 test_https_with_no_stated_length_and_no_close_notify()
 test_only_a_finished_answer_is_used_and_it_is_paid_for_once_however_its_connection_closes()
 test_retry_after_is_obeyed_if_the_body_breaks_off()
+test_any_refusal_that_is_tried_again_gets_its_wait_however_its_body_ends()
+test_a_reply_that_is_too_large_stops_the_run()
 test_lost_output_still_tells_the_questions_spent()
 test_a_large_market()
 test_many_booked_outlets()
