@@ -57,8 +57,10 @@
 - Prices are fetched once for each run. The whole list is refused if it has a name twice, an empty
   name, a negative price or a fraction of a cent, or is over the HTTP client's 16 MB.
 - A question is tried up to four times, for 10 s each, after a lost reply, one that's shorter than
-  it said, or a 408, 429, 500, 502, 503 or 504. Retry-After is obeyed, up to a day. Any other failure
-  stops the run, even a refusal of one outlet, since that outlet might have been the next pick.
+  it said, or a 408, 429, 500, 502, 503 or 504. Any other failure stops the run, even a refusal of
+  one outlet, since that outlet might have been the next pick.
+- Once the headers of a 4xx or 5xx that's tried again have all arrived, its Retry-After is obeyed, up
+  to a day, however its body ends. If the body stalls, the wait begins when the try's 10 s are up.
 - A 202 or a 206 isn't tried again even if its body breaks off. An `error` field only matters in a
   success, so a 429 or a 503 that has one is still tried again. The error's own words are never shown.
 - A retry needs only one question left, even if that's too few to settle an outlet.

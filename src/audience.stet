@@ -125,6 +125,7 @@ fn Audience.send_once(edit self, outlets: [Name]) -> web.SendResult {
     body: :json(body),
     effect: :once,
     allow_close_delimited: true,
+    truncate_body: true,  // This keeps a refusal's Retry-After, however its body ends.
   }
 
   var call = @api.open("/reach", request, time_limit: 10s) catch reply {
@@ -138,6 +139,8 @@ fn Audience.send_once(edit self, outlets: [Name]) -> web.SendResult {
 
 fn may_pass(reply: web.SendResult) -> Bool {
   match reply {
+    // This is a refusal whose body broke off. One that was just too large keeps part of its body.
+    :response(response) if response.truncated and response.body.is_empty() => true
     :response(response) => response.status is 408 | 429 | 500 | 502 | 503 | 504
     :not_sent(reason) => not reason.is_lasting()
     :truncated(status, _) => not is_unfinished(status)
