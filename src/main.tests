@@ -798,6 +798,8 @@ fn sample_report(from_file: Int, spent: Int, edition: Str = "2026-fall") -> Text
 
 const ran_out = "the questions ran out before the next outlet was settled"
 
+fn lines_to_check(numbers: Str) -> Text { " (lines to check in the file of answers: {numbers})\n" }
+
 fn names_picked(run: CommandResult) -> Text { picks_in(run.stdout).map(pick => pick.0).join(" ") }
 
 test "each answer is added to a new file, and the next run only buys its first question" {
@@ -938,7 +940,7 @@ test "an answer from the file is checked for contradictions, once the run comes 
     expect run.exit_code == 3 and names_picked(run) == "Daily"
     expect run.stdout.contains("Answers from the file: 6\nQuestions spent: 1 of 20\n")
     expect run.stderr.ends_with(
-      "don't rely on this plan: the gain of Garden grew from 300 to 900\n"
+      "don't rely on this plan: the gain of Garden grew from 300 to 900" + lines_to_check("2, 3, 7")
     )
     expect read_file("kept") == contents + first_answers(1) + first_answers(1)
   })
@@ -1011,7 +1013,8 @@ test "an answer that disagrees with the file is a contradiction" {
     expect run.stdout.ends_with(
       "Questions spent: 1 of 20\n"
         + "Stopped: the audience server's answers can't all be true, so don't rely on this plan: "
-        + "the reach with Puzzle in 2026-fall is 21, but the file of answers has 20\n"
+        + "the reach with Puzzle in 2026-fall is 21, but the file of answers has 20"
+        + lines_to_check("1")
     )
     expect read_file("kept") == full_file
   })
@@ -1025,7 +1028,9 @@ test "so is one that reveals a new edition, and then the plan isn't started agai
     run = run_command(usual)
     expect run.exit_code == 3 and picks_in(run.stdout) == [("Daily", 1000)] and Peers.charged == 7
     expect run.stdout.contains("edition: 2026-fall\n") and not run.stdout.contains("Started again")
-    expect run.stderr.ends_with("in 2027-spring is 1301, but the file of answers has 1300\n")
+    expect run.stderr.ends_with(
+      "in 2027-spring is 1301, but the file of answers has 1300" + lines_to_check("7")
+    )
     expect read_file("kept") == in_new_edition(full_file) + first_answers(6)
   })
 }
@@ -1367,6 +1372,48 @@ test "a 201 with a null error is an answer" {
   })
 }
 
+// ## Lines to check
+
+fn remove_lines(numbers: [Int]) {
+  var rest = ""
+  for at, line in read_file("kept")?.lines() else panic("there's a file") {
+    if not numbers.has(at + 1) { rest.add("{line}\n") }
+  }
+
+  write_file("kept", rest)
+}
+
+test "a wrong line stops each run, which names it, until it's taken out" {
+  Peers.answer_wrongly(2, 250)
+  with_sample_market(() => {
+    for (from_file, spent) in [(0, 7), (5, 2)] {
+      run = run_command(usual)
+      expect run.exit_code == 3 and names_picked(run) == "Daily"
+      expect run.stdout.contains("from the file: {from_file}\nQuestions spent: {spent} of 20\n")
+      expect run.stdout.ends_with(
+        "the gain of Garden grew from 250 to 300 (lines to check in the file of answers: 2, 3)\n"
+      )
+      expect_reason_printed(run)
+    }
+
+    remove_lines([2, 3])
+    expect run_command(usual) == CommandResult { stdout: sample_report(3, 6) }
+  })
+}
+
+test "every line that repeats a clashing answer is named" {
+  Peers.answer_wrongly(11, 21)
+  with_sample_market(() => {
+    for _ in 0..2 { expect run_command(usual).exit_code == 0 }
+
+    run = run_command(usual)
+    expect run.exit_code == 3 and run.stdout.starts_with("Plan: INCOMPLETE, 0 outlets\n")
+    expect run.stdout.contains("Questions spent: 1 of 20\n")
+    expect run.stdout.ends_with("is 21, but the file of answers has 20" + lines_to_check("1, 10"))
+    expect read_file("kept") == full_file + first_answers(1)
+  })
+}
+
 // ## Booked outlets
 
 test "the plan begins with a booked outlet, and the rest are picked by what they add to it" {
@@ -1485,7 +1532,9 @@ test "a booked outlet that cuts the reach is a contradiction, and has no row" {
     run = run_command("{usual} --booked Motor --booked Puzzle")
     expect run.exit_code == 3 and names_picked(run) == "Motor" and Peers.charged == 2
     expect run.stdout.contains("Booked: 1\n") and read_file("kept")?.lines().size == 1
-    expect run.stdout.ends_with("this plan: adding Puzzle cut the reach from 400 to 399\n")
+    expect run.stdout.ends_with(
+      "this plan: adding Puzzle cut the reach from 400 to 399" + lines_to_check("1")
+    )
   })
 }
 
