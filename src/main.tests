@@ -18,6 +18,7 @@ shared type Servers {
   later_market: List<Title> = fall_market(),
   editions: List<Edition> = [:spring],  // for each question in turn, and the last for all the rest
   wrong_answers: Map<Int, Int> = Map(),  // by the question's number
+  wrong_counts: Map<List<Text>, Int> = Map(),  // by the outlets that are asked about
   replies: Map<Int, FakeResponse> = Map(),  // sent in place of answers, by the question's number
   edition_suffix: Text = "",  // added to each edition's name
   edition_names: List<Text> = ["spring", "fall", "winter"],
@@ -56,7 +57,8 @@ Servers is Peers {
 
     market = if edition is :spring { @market } else { @later_market }
     readers = markets.people_reached(market, asked.outlets)
-    people = @wrong_answers.get(@charged) else (readers * @household)
+    people =
+      @wrong_answers.get(@charged) else @wrong_counts.get(asked.outlets) else (readers * @household)
     name = "{@edition_names[Int(edition)]}{@edition_suffix}"
     FakeResponse {
       body: json.object().put("edition", name).put("people", people).finish(),
@@ -94,6 +96,15 @@ fn Servers.hold_back(edit self, question: Int) { @held_back = question }
 
 fn Servers.answer_wrongly(edit self, question: Int, people: Int) {
   @wrong_answers[question] = people
+}
+
+fn Servers.miscount(edit self, take outlets: List<Text>, people: Int) {
+  @wrong_counts[outlets] = people
+}
+
+fn Servers.answer_rightly(edit self) {
+  @wrong_answers.clear()
+  @wrong_counts.clear()
 }
 
 fn Servers.reply_with(edit self, question: Int, status: Int, take body: Text) {
@@ -1411,6 +1422,125 @@ test "every line that repeats a clashing answer is named" {
     expect run.stdout.contains("Questions spent: 1 of 20\n")
     expect run.stdout.ends_with("is 21, but the file of answers has 20" + lines_to_check("1, 10"))
     expect read_file("kept") == full_file + first_answers(1)
+  })
+}
+
+// Returns the outlets of each answer that clashes with the last one, by what the reason says.
+fn clashing(reason: Str, questions: [List<Text>]) -> List<List<Text>> {
+  latest = questions[questions.size - 1]
+  plan = latest[..latest.size - 1]
+  if reason.contains("cut the reach") { return [latest, plan] }
+
+  earlier = questions[..questions.size - 1].last_where(names => names.last() == latest.last())
+    else panic("the outlet was asked about before")
+  if reason.contains("as the plan grew") { return [latest, earlier] }
+  [latest, plan, earlier, earlier[..earlier.size - 1]]
+}
+
+data KeptLine is Json { edition: Text, outlets: List<Text>, people: Int }
+
+// A line that's in the file before the run. `question` chooses one of the run's own.
+type LineKind = answer | reordered | other_edition | blank
+data LineSketch { kind: LineKind, question: u8 }
+type LineSketches = List<LineSketch> where it.size <= 8
+
+// Has the server give one wrong count, which the file may have too. If that's a contradiction, it
+// expects just the right lines to be named, and the right plan once they're out.
+fn expect_clash_named(
+  budget_cents: Int,
+  booked: [Text],
+  wrong: (Int, Int),
+  sketches: [LineSketch],
+  file_end: Str,
+) {
+  options = "{booking_options(booked)}--budget {budget_cents / 100}.{(budget_cents % 100).zero_pad(2)} --questions 99"
+  Peers.forget_questions()
+  Peers.answer_wrongly(wrong.0, wrong.1)
+  without_file = run_command(options)
+  Peers.answer_rightly()
+  if without_file.exit_code == 0 { return }
+
+  questions = Peers.questions
+  wrong_outlets = questions[wrong.0 - 1]
+  lines = sketches.map(sketch => {
+    outlets = questions[Int(sketch.question) % questions.size]
+    people = if outlets == wrong_outlets {
+      wrong.1
+    } else {
+      markets.people_reached(Peers.market, outlets)
+    }
+
+    match sketch.kind {
+      :answer => json.encode(KeptLine { edition: "spring", outlets, people })
+      :reordered => json.encode(KeptLine { edition: "spring", outlets: outlets.reversed(), people })
+      :other_edition => json.encode(KeptLine { edition: "fall", outlets, people })
+      :blank => " "
+    }
+  })
+
+  write_file("kept", lines.join("\n") + file_end)
+  Peers.miscount(wrong_outlets, wrong.1)
+  run = run_command("--answers kept {options}")
+  Peers.answer_rightly()
+
+  contents = read_file("kept") else panic("there's a file")
+  expect contents.starts_with(lines.join("\n"))
+  clash = clashing(without_file.stderr, questions).map(names => Set.of(names))
+  var numbers = List<Int>()
+  for at, text in contents.lines() {
+    line = json.try_decode<KeptLine>(text) else continue
+    if line.edition == "spring" and clash.has(Set.of(line.outlets)) { numbers.push(at + 1) }
+  }
+
+  expect run.exit_code == 3
+  expect run.stderr
+    == without_file.stderr.trim() + lines_to_check(numbers.map(n => "{n}").join(", "))
+  expect_reason_printed(run)
+
+  remove_lines(numbers)
+  mended = run_command("--answers kept {options}")
+  expect mended.exit_code == 0
+  expect_plan_printed(mended, Peers.market, budget_cents, booked)
+}
+
+test "whichever answer is wrong, the lines that clash are named, and no others" (
+  sketches: Sketches,
+  budget: Budget,
+  choices: Choices,
+  lines: LineSketches,
+) {
+  Peers.sell(markets.market_of(sketches))
+  booked = markets.booking_of(Peers.market, each([], choices), budget)
+  with_servers(() => {
+    for question in 1..=8 {
+      for people in [0, 9] {
+        expect_clash_named(budget, booked, (question, people), lines, "\n")
+      }
+    }
+  })
+}
+
+test "so they are for each kind of contradiction, however the file ends" {
+  // Blog is picked first, so a larger outlet's reach can fall as the plan grows.
+  Peers.sell(newsstand() + [title("Blog", 1, 1, 100)])
+  lines = LineKind.all.map(kind => LineSketch { kind, question: 1 })
+  (kept, file_end): (Int, Str) = each((0, ""), (2, ""), (4, ""), (4, "\r\n\n"), (3, "\n\{\"edi"))
+  with_servers(() => {
+    for question in 1..=14 {
+      for people in [0, 250, 1500, 9000] {
+        expect_clash_named(351_00, [], (question, people), lines[..kept], file_end)
+      }
+    }
+  })
+}
+
+test "after a restart, the lines are the new edition's, even if the old plan is printed" {
+  Peers.change_edition_after(7)
+  Peers.answer_wrongly(14, 1)
+  with_sample_market(() => {
+    run = run_command(usual)
+    expect run.stdout.contains("Survey edition: 2026-fall\nStarted again")
+    expect run.stdout.ends_with("cut the reach from 1000 to 1" + lines_to_check("11"))
   })
 }
 
