@@ -37,6 +37,7 @@
     edition. For a run's first answer, the one before it is the file's last.
 15. Only a finished answer gets into my plan or my file, and I don't pay for it again because of how
     its connection closed.
+16. Without the lines that a contradiction names, my file has none of the answers that clashed.
 
 ## Other rules
 - SPEC.md's "saved" questions are those that weren't asked. Only `--answers` keeps anything between

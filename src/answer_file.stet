@@ -37,7 +37,7 @@ pub fn AnswerFile.recall(edit self, edition: Name, outlets: [Name]) -> Answer? {
 pub fn AnswerFile.add(edit self, outlets: [Name], answer: Answer) {
   // Two counts for the same edition and outlets would make the next run refuse the file.
   proved require (@kept.count_for(answer.edition, outlets) else answer.people) == answer.people
-  claim every key, people in (old self).kept.counts { @kept.counts.get(key) == people }
+  claim every key, count in (old self).kept.counts { @kept.counts.get(key)?.people == count.people }
 
   // It only succeeds once the answer's line is on the disk, and then this run can use it too.
   claim before io.Appender.add(_, data) {

@@ -22,8 +22,14 @@ pub type Ending =
   | differs_from_file(outlet: Name, edition: Name, kept: People, bought: People)
   | not_kept(io.Error)
 
-// However the run ended, the plan has the outlets that were settled by then.
-pub data Outcome { plan: Plan, ending: Ending, restart: EditionChange? = none }
+// However the run ended, the plan has the outlets that were settled by then. After a
+// contradiction, `lines_to_check` has the lines of the file that hold the answers that clashed.
+pub data Outcome {
+  plan: Plan,
+  ending: Ending,
+  restart: EditionChange? = none,
+  lines_to_check: List<Int> = [],
+}
 
 // Whether every answer so far from this edition is true of these people. Answers from any other
 // edition may say anything.
@@ -234,6 +240,7 @@ pub fn build(
     plan: if keeps_second { second.plan } else { first.plan },
     ending: second.ending,
     restart: change,
+    lines_to_check: second.lines_to_check,
   }
 }
 
@@ -447,6 +454,7 @@ fn attempt(
       return Outcome {
         plan: Plan { ..planner.plan, edition: planner.plan.edition else answer.edition },
         ending: :differs_from_file(candidate, answer.edition, kept, answer.people),
+        lines_to_check: lines_answering(file, answer.edition, [names]),
       }
     }
 
@@ -460,9 +468,14 @@ fn attempt(
     }
 
     if rejection is some(reason) {
-      return Outcome { plan: planner.plan, ending: :rejected(reason) }
+      lines_to_check = lines_answering(file, answer.edition, planner.clashing_questions(reason))
+      return Outcome { plan: planner.plan, ending: :rejected(reason), lines_to_check }
     }
   }
 
   Outcome { plan: planner.plan, ending: :complete }
+}
+
+fn lines_answering(file: AnswerFile?, edition: Name, questions: [List<Name>]) -> List<Int> {
+  file?.kept.lines_answering(edition, questions) else []
 }

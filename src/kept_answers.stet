@@ -9,9 +9,13 @@ Line is Json { is_saved = true }
 // The outlets are sorted, since their order makes no difference to an answer.
 pub data Key { edition: Name, outlets: List<Name> }
 
+// A count, and each line of the file that has it.
+pub data Count { people: People, line_numbers: List<Int> = [] }
+
 pub type KeptAnswers {
-  pub readonly counts: Map<Key, People> = Map(),
+  pub readonly counts: Map<Key, Count> = Map(),
   pub readonly last_edition: Name? = none,
+  line_count: Int = 0,
 }
 
 pub type Flaw =
@@ -35,10 +39,13 @@ pub fn parse(contents: [u8]) -> (KeptAnswers, Size) {
 
     (key, people) = parse_line(text) else fail Flaw.not_an_answer(line_number)
     kept.last_edition = key.edition
-    earlier = kept.counts.get_or_insert(key, people)
-    if earlier != people { fail Flaw.two_counts(line_number, earlier, people) }
+    edit count = kept.counts.get_or_insert(key, Count { people })
+    if count.people != people { fail Flaw.two_counts(line_number, count.people, people) }
+    count.line_numbers.push(line_number)
   }
 
+  // What follows the last line break is only a line if it isn't empty.
+  kept.line_count = if size == last_line_at { line_number - 1 } else { line_number }
   (kept, size)
 }
 
@@ -82,7 +89,18 @@ fn is_cut_short(text: [u8]) -> Bool {
 
 // Returns how many people these outlets reach, if that's been kept for this edition.
 pub fn KeptAnswers.count_for(self, edition: Name, outlets: [Name]) -> People? {
-  @counts.get(Key { edition, outlets: outlets.sorted() })
+  @counts.get(Key { edition, outlets: outlets.sorted() })?.people
+}
+
+// Returns, in rising order, every line that answers one of these questions in this edition.
+pub fn KeptAnswers.lines_answering(self, edition: Name, questions: [List<Name>]) -> List<Int> {
+  var numbers = List<Int>()
+  for outlets in questions {
+    count = @counts.get(Key { edition, outlets: outlets.sorted() }) else continue
+    numbers.extend(count.line_numbers)
+  }
+
+  numbers.sorted()
 }
 
 pub proof fn order_is_ignored(kept: KeptAnswers, edition: Name, a: List<Name>, b: List<Name>) {
@@ -91,6 +109,8 @@ pub proof fn order_is_ignored(kept: KeptAnswers, edition: Name, a: List<Name>, b
 }
 
 pub fn KeptAnswers.add(edit self, outlets: [Name], answer: Answer) {
-  @counts[Key { edition: answer.edition, outlets: outlets.sorted() }] = answer.people
+  key = Key { edition: answer.edition, outlets: outlets.sorted() }
+  @line_count += 1
+  @counts.get_or_insert(key, Count { people: answer.people }).line_numbers.push(@line_count)
   @last_edition = answer.edition
 }

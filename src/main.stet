@@ -157,7 +157,7 @@ fn run(options: Options) -> u8 {
     return complain(:output_lost, "can't print the plan (questions spent: {meter.spent}): {e}")
   }
 
-  problem = report.problem(outcome.ending, meter) else return Exit.complete.code
+  problem = report.problem(outcome, meter) else return Exit.complete.code
   complain(exit_after(outcome.ending), problem)
 }
 

@@ -239,6 +239,25 @@ pub fn Planner.learn(edit self, answer: Answer) {
   }
 }
 
+// Returns the questions whose answers can't all be true, after `learn` has failed with `rejection`.
+pub fn Planner.clashing_questions(self, rejection: Rejection) -> List<List<Name>> {
+  leader = @next_up() else panic("a complete plan has no answer to reject")
+  outlet = leader.ceiling.outlet.name
+  plan_now = @plan.additions.map(addition => addition.outlet.name)
+
+  // This is the plan that the outlet was last measured on, if it has been.
+  plan_then = plan_now[..leader.measured_at else 0]
+  questions: List<List<Name>> = match rejection {
+    :other_edition(_) => []
+    :reach_fell(..) => [plan_now, plan_now + [outlet]]
+    :reach_with_outlet_fell(..) => [plan_then + [outlet], plan_now + [outlet]]
+    :gain_grew(..) => [plan_then, plan_then + [outlet], plan_now, plan_now + [outlet]]
+  }
+
+  // An empty plan reaches nobody, and that takes no question.
+  questions.filter(names => not names.is_empty())
+}
+
 fn Plan.add(edit self, take addition: Addition) {
   @cost += addition.outlet.price
   @reach += addition.gain

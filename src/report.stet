@@ -42,7 +42,7 @@ pub fn text(
 
   if file?.recalled is some(count) { report.add("Answers from the file: {count.with_commas()}\n") }
   report.add("Questions spent: {questions_spent(audience)}\n")
-  if problem(outcome.ending, audience) is some(reason) {
+  if problem(outcome, audience) is some(reason) {
     // It's escaped as it is on standard error, so that the two are the same single line.
     report.add("Stopped: {system.unquoted_line(reason)}\n")
   }
@@ -110,7 +110,15 @@ fn questions_spent(audience: Audience) -> Text {
 }
 
 // Says why the plan is incomplete, or returns none if it isn't.
-pub fn problem(ending: Ending, audience: Audience) -> Text? {
+pub fn problem(outcome: Outcome, audience: Audience) -> Text? {
+  reason = try reason_for(outcome.ending, audience)
+  if outcome.lines_to_check.is_empty() { return reason }
+
+  numbers = outcome.lines_to_check.map(number => "{number}").join(", ")
+  "{reason} (lines to check in the file of answers: {numbers})"
+}
+
+fn reason_for(ending: Ending, audience: Audience) -> Text? {
   match ending {
     :complete => none
     :too_few_questions(needed, left) => "too few questions to settle the next outlet "
