@@ -1,10 +1,9 @@
 # Notes
 
 ## Open questions
-- **What if the booked outlets cost more than the budget?** The plan has to begin with all of them
-  (rule 13), but mustn't cost more than the budget (rule 1). Rule 1 is kept: the run is refused as it
-  is for a wrong name, and the message names the first outlet that doesn't fit. So `--budget` has to
-  cover the booked outlets too, at today's prices. Would you rather have a plan that's over budget?
+- **Should a price list be refused if it comes in a 202 or a 206, or with an `error` field?** You gave
+  that rule for answers. A pending or partial list could leave your best outlet out of a "complete"
+  plan in the same way, so it's refused too, with exit 3 and nothing asked.
 
 ## Rules that must always hold
 1. My plan never costs more than my budget.
@@ -38,6 +37,7 @@
 15. Only a finished answer gets into my plan or my file, and I don't pay for it again because of how
     its connection closed.
 16. Without the lines that a contradiction names, my file has none of the answers that clashed.
+17. Bookings that cost more than my budget, at today's prices, are refused, and nothing is asked.
 
 ## Other rules
 - SPEC.md's "saved" questions are those that weren't asked. Only `--answers` keeps anything between
@@ -51,7 +51,8 @@
 - After the booked outlets, a free one that adds someone comes before any that costs money. Free ones
   tie with each other.
 - A name that's booked twice is refused before the file is opened or the prices are fetched. One that
-  isn't on the price list is reported ahead of a budget that's too small.
+  isn't on the price list is reported ahead of a budget that's too small. For that, the message
+  names the first outlet that doesn't fit.
 - A booked outlet that has no answer yet has no row, and isn't in the `Cost` line.
 - A rate below 0.1 people per dollar is shown to two significant digits, with a half rounded up and
   no exponent, as in 0.0040. One that rounds up to 0.1 shows 0.10. Other rates have two decimal places.
