@@ -67,8 +67,8 @@
   success, so a 429 or a 503 that has one is still tried again. The error's own words are never shown.
 - A retry needs only one question left, even if that's too few to settle an outlet.
 - A reply with no stated length that isn't whole JSON stops the run, and isn't asked for again, over
-  https too, with or without close_notify. But if its connection was reset, or stayed open for the
-  whole 10 s, it counts as lost. Whole JSON with no stated length is an answer even after a reset.
+  https too, with or without close_notify. After a reset, whole JSON is still an answer, but anything
+  else counts as lost. So does any such reply whose connection stays open for the whole 10 s.
 - An answer stops the run if a gain grew, or if some outlets reach fewer people than a part of them
   did, even by one person. So the audience server mustn't round its counts.
 - The plan is still printed after a contradiction, with the warning, whichever edition had it.

@@ -10,10 +10,10 @@ Line is Json { is_saved = true }
 pub data Key { edition: Name, outlets: List<Name> }
 
 // A count, and each line of the file that has it.
-pub data Count { people: People, line_numbers: List<Int> = [] }
+pub data KeptCount { people: People, line_numbers: List<Int> = [] }
 
 pub type KeptAnswers {
-  pub readonly counts: Map<Key, Count> = Map(),
+  pub readonly counts: Map<Key, KeptCount> = Map(),
   pub readonly last_edition: Name? = none,
   line_count: Int = 0,
 }
@@ -39,7 +39,7 @@ pub fn parse(contents: [u8]) -> (KeptAnswers, Size) {
 
     (key, people) = parse_line(text) else fail Flaw.not_an_answer(line_number)
     kept.last_edition = key.edition
-    edit count = kept.counts.get_or_insert(key, Count { people })
+    edit count = kept.counts.get_or_insert(key, KeptCount { people })
     if count.people != people { fail Flaw.two_counts(line_number, count.people, people) }
     count.line_numbers.push(line_number)
   }
@@ -111,6 +111,6 @@ pub proof fn order_is_ignored(kept: KeptAnswers, edition: Name, a: List<Name>, b
 pub fn KeptAnswers.add(edit self, outlets: [Name], answer: Answer) {
   key = Key { edition: answer.edition, outlets: outlets.sorted() }
   @line_count += 1
-  @counts.get_or_insert(key, Count { people: answer.people }).line_numbers.push(@line_count)
+  @counts.get_or_insert(key, KeptCount { people: answer.people }).line_numbers.push(@line_count)
   @last_edition = answer.edition
 }

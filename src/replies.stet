@@ -31,6 +31,8 @@ pub fn read_body(edit call: web.Call) -> web.SendResult {
     has_more = next_piece(edit call, edit piece) catch failure {
       match failure {
         :truncated(_, :ended_early) if ends_by_closing and is_whole_json(reply) => false
+
+        // The client's words for :out_of_time name limits that this program doesn't have.
         :truncated(status, :out_of_time) => return :truncated(status, :timed_out)
         :response(_) => panic("a call has only one response")
         else => return failure
