@@ -1509,6 +1509,7 @@ test "whichever answer is wrong, the lines that clash are named, and no others" 
   choices: Choices,
   lines: LineSketches,
 ) {
+  set_time_limit(120s)
   Peers.sell(markets.market_of(sketches))
   booked = markets.booking_of(Peers.market, each([], choices), budget)
   with_servers(() => {
