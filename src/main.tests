@@ -512,6 +512,21 @@ test "whenever a second change comes, its answer is the last that's paid for" {
   })
 }
 
+test "a second try may be the one that reveals a new edition" {
+  Peers.reply_with(7, 503, "")
+  Peers.change_edition_after(7)
+  with_sample_market(() => {
+    run = run_command("--budget 350 --questions 20")
+    expect run.exit_code == 0
+    expect_plan_printed(run, newsstand(), 350_00)
+    expect run.stdout.ends_with(
+      "Survey edition: 2027-spring\n"
+        + "Started again: the edition changed from 2026-fall to 2027-spring\n"
+        + "Questions spent: 17 of 20 (1 got no answer, but may have been charged for)\n"
+    )
+  })
+}
+
 test "a new edition is named even if no question is left for it" {
   Peers.change_edition_after(1)
   with_servers(() => {
@@ -923,6 +938,31 @@ test "after a change of price, the answers serve in another order" {
   })
 }
 
+test "once an outlet has left the price list, the answers without it still serve" {
+  with_sample_market(() => {
+    Peers.sell(newsstand().filter(title => title.name != "Daily"))
+    write_file("kept", full_file)
+    run = run_command(usual)
+    expect run.exit_code == 0
+    expect picks_in(run.stdout) == [("Evening", 950), ("Garden", 300), ("Motor", 300)]
+    expect run.stdout.contains("Plan: complete") and run.stdout.contains("Cost: $250.00 of ")
+    expect run.stdout.ends_with("Answers from the file: 3\nQuestions spent: 4 of 20\n")
+    expect read_file("kept")?.lines().size == 13
+  })
+}
+
+test "a first question whose reply is lost is bought again before the file is used" {
+  Peers.reply_with(1, 0, "")  // This closes the connection with no reply.
+  with_sample_market(() => {
+    write_file("kept", full_file)
+    run = run_command("--answers kept --budget 350 --questions 2")
+    spent = "2 of 2 (1 got no answer, but may have been charged for)"
+    expect run.exit_code == 0 and run.stdout == sample_report(8, 2).replace("2 of 20", spent)
+    expect Peers.questions == [["Puzzle"], ["Puzzle"]]
+    expect read_file("kept") == full_file + first_answers(1)
+  })
+}
+
 test "a file from an older edition answers nothing, and is no restart" {
   Peers.change_edition_after(0)
   with_sample_market(() => {
@@ -1022,7 +1062,7 @@ test "an answer that disagrees with the file is a contradiction" {
     run = run_command(usual)
     expect run.exit_code == 3 and run.stdout.starts_with("Plan: INCOMPLETE, 0 outlets\n")
     expect run.stdout.ends_with(
-      "Questions spent: 1 of 20\n"
+      "Survey edition: 2026-fall\nAnswers from the file: 0\nQuestions spent: 1 of 20\n"
         + "Stopped: the audience server's answers can't all be true, so don't rely on this plan: "
         + "the reach with Puzzle in 2026-fall is 21, but the file of answers has 20"
         + lines_to_check("1")
@@ -1373,6 +1413,33 @@ test "a reply that's pending, partial or an error stops the run, and stays out o
   })
 }
 
+test "a pending reply to a second try stops the run, even if it has the true count" {
+  Peers.reply_with(7, 429, "")
+  Peers.reply_with(8, 202, `{"edition": "2026-fall", "people": 1300}`)
+  with_sample_market(() => {
+    run = run_command("--budget 350 --questions 20")
+    expect run.exit_code == 3 and names_picked(run) == "Daily"
+    expect run.stdout.contains("Plan: INCOMPLETE")
+    expect run.stdout.ends_with(
+      "Questions spent: 8 of 20 (2 got no answer, but may have been charged for)\n"
+        + "Stopped: the audience server gave no answer about Garden: "
+        + "the reply's status was 202, so it isn't finished\n"
+    )
+  })
+}
+
+test "with a partial price list, nothing is asked, and the file is left as it was" {
+  with_sample_market(() => {
+    body = json.object().put("outlets", markets.outlets_of(newsstand())).finish()
+    set_peer_behavior("prices", Behavior { response: :status(206), body })
+    write_file("kept", full_file)
+    stderr = "who-else: can't get the prices, so nothing was asked: "
+      + "the reply's status was 206, so it isn't finished\n"
+    expect run_command(usual) == CommandResult { exit_code: 3, stderr }
+    expect Peers.charged == 0 and read_file("kept") == full_file
+  })
+}
+
 test "a 201 with a null error is an answer" {
   for at, line in full_file.lines() {
     Peers.reply_with(at + 1, 201, line.replace("}", `,"error":null}`))
@@ -1643,6 +1710,20 @@ test "the file keeps and answers the questions about booked outlets" {
     expect Peers.questions
       == [["Daily"], ["Daily", "Garden", "Puzzle"], ["Daily", "Garden", "Evening"]]
     expect read_file("kept")?.lines()[9] == full_file.lines()[2]
+  })
+}
+
+test "with no questions, the file answers for booked outlets in another order" {
+  with_sample_market(() => {
+    write_file("kept", full_file)
+    run = run_command("--answers kept --budget 150 --questions 0 --booked Garden --booked Daily")
+    expect run.exit_code == 0 and picks_in(run.stdout) == [("Garden", 300), ("Daily", 1000)]
+    expect run.stdout.contains("Plan: complete, 2 outlets\nBooked: 2\n")
+    expect run.stdout.ends_with(
+      "Survey edition: 2026-fall (not checked with the server)\n"
+        + "Answers from the file: 2\nQuestions spent: 0 of 0\n"
+    )
+    expect Peers.charged == 0 and read_file("kept") == full_file
   })
 }
 
