@@ -121,6 +121,8 @@ fn with_servers(without: Str = "", scene: fn()) {
   scenarios.run(main, autostart: false, settings: settings, scene)
 }
 
+const ran_out = "the questions ran out before the next outlet was settled"
+
 // ## Plans
 
 test "it prints the plan, each gain and the questions spent" {
@@ -155,10 +157,10 @@ test "when the questions run out, it prints what was settled and doesn't guess t
       Cost: $100.00 of $1,000.00
       Survey edition: spring
       Questions spent: 6 of 6
-      Stopped: the questions ran out before the next outlet was settled
+      Stopped: {ran_out}
 
       """
-    stderr = "who-else: the questions ran out before the next outlet was settled\n"
+    stderr = "who-else: {ran_out}\n"
     expect run_command("--budget 1000 --questions 6")
       == CommandResult { exit_code: 1, stdout, stderr }
     expect Peers.charged == 6
@@ -208,7 +210,10 @@ fn picks_in(report: Str) -> List<(Text, Int)> {
 
 fn money(cents: Int) -> Text { "${(cents / 100).with_commas()}.{(cents % 100).zero_pad(2)}" }
 
-fn booking_options(booked: [Text]) -> Text { booked.map(name => "--booked {name} ").join("") }
+fn options_for(booked: [Text], budget_cents: Int) -> Text {
+  booking = booked.map(name => "--booked {name} ").join("")
+  "{booking}--budget {budget_cents / 100}.{(budget_cents % 100).zero_pad(2)}"
+}
 
 // An incomplete report ends with the reason that's on standard error, and a complete one has none.
 fn expect_reason_printed(run: CommandResult) {
@@ -285,9 +290,8 @@ test "on any market, each printed number is right" (
   var market = markets.market_of(sketches)
   for edit title in market { title.cents *= price_scale }
   budget_cents = budget * price_scale
-  budget_option = money(budget_cents).replace("$", "").replace(",", "")
   booked = markets.booking_of(market, each([], choices), budget_cents)
-  options = "{booking_options(booked)}--budget {budget_option} --questions"
+  options = "{options_for(booked, budget_cents)} --questions"
   Peers.sell(market)
   Peers.count_each_reader_as(household)
 
@@ -335,7 +339,7 @@ test "one question for each outlet settles the first" {
     run = run_command("--budget 350 --questions 5")
     expect run.exit_code == 1 and picks_in(run.stdout) == [("Daily", 1000)]
     expect run.stdout.contains("Questions spent: 5 of 5\n")
-    expect run.stderr == "who-else: the questions ran out before the next outlet was settled\n"
+    expect run.stderr == "who-else: {ran_out}\n"
     expect_reason_printed(run)
   })
 }
@@ -396,9 +400,7 @@ fn expected_stop(
       return (spent, "too few questions to settle the next outlet ({numbers})")
     }
 
-    if left == 0 {
-      return (spent, "the questions ran out before the next outlet was settled")
-    }
+    if left == 0 { return (spent, ran_out) }
   }
 
   (questions.size, none)
@@ -419,7 +421,7 @@ test "at every allowance, no hopeless question is paid for and no outlet is lost
   Peers.change_edition_after(spring_answers)
 
   with_servers(() => {
-    options = "{booking_options(booked)}--budget 0.{budget.zero_pad(2)} --questions"
+    options = "{options_for(booked, budget)} --questions"
     whole_plan = picks_in(run_command("{options} 1000").stdout)
     questions = Peers.questions
 
@@ -822,8 +824,6 @@ fn sample_report(from_file: Int, spent: Int, edition: Str = "2026-fall") -> Text
     """
 }
 
-const ran_out = "the questions ran out before the next outlet was settled"
-
 fn lines_to_check(numbers: Str) -> Text { " (lines to check in the file of answers: {numbers})\n" }
 
 fn names_picked(run: CommandResult) -> Text { picks_in(run.stdout).map(pick => pick.0).join(" ") }
@@ -1071,7 +1071,7 @@ test "an answer that disagrees with the file is a contradiction" {
   })
 }
 
-test "so is one that reveals a new edition, and then the plan isn't started again" {
+test "if the answer that reveals a new edition disagrees with the file, there's no restart" {
   Peers.change_edition_after(6)
   Peers.answer_wrongly(7, 1301)
   with_sample_market(() => {
@@ -1135,10 +1135,11 @@ type Reruns = List<Rerun> where it.size <= 4
 
 data Bought { edition: Edition, names: List<Text> }
 
-// What the ticket says that a run with a file does. `due` has, for each edition, the questions of a
-// run with no file and no limit, and `editions` is as it is for the fake.
+// What a run with a file should buy and take from the file, and the edition that it should end in.
 data Forecast { edition: Edition?, bought: List<Bought>, from_file: Int, is_complete: Bool }
 
+// `due` has, for each edition, the questions of a run with no file and no limit. `editions` has the
+// edition of each bought answer in turn, and the last is for all the rest.
 fn forecast(
   file: [Bought],
   due: [List<List<Text>>],
@@ -1193,7 +1194,7 @@ test "over any runs, no more is bought than has to be, and each plan is as it is
         []
       }
 
-      options = "{booking_options(booked)}--budget 0.{rerun.budget.zero_pad(2)} --questions"
+      options = "{options_for(booked, rerun.budget)} --questions"
       due = [Edition.spring, Edition.fall].map(edition => {
         Peers.answer_from([edition])
         Peers.forget_questions()
@@ -1355,7 +1356,7 @@ test "wherever one stray answer comes, a complete plan is today's" (
   Peers.sell(markets.market_of(sketches))
   Peers.count_other_readers_in_fall()
   booked = markets.booking_of(Peers.market, each([], choices), budget)
-  command = "--answers kept {booking_options(booked)}--budget 0.{budget.zero_pad(2)} --questions 99"
+  command = "--answers kept {options_for(booked, budget)} --questions 99"
 
   with_servers(() => {
     for edition in earlier_runs {
@@ -1520,7 +1521,7 @@ fn expect_clash_named(
   sketches: [LineSketch],
   file_end: Str,
 ) {
-  options = "{booking_options(booked)}--budget {budget_cents / 100}.{(budget_cents % 100).zero_pad(2)} --questions 99"
+  options = "{options_for(booked, budget_cents)} --questions 99"
   Peers.forget_questions()
   Peers.answer_wrongly(wrong.0, wrong.1)
   without_file = run_command(options)
@@ -1588,7 +1589,7 @@ test "whichever answer is wrong, the lines that clash are named, and no others" 
   })
 }
 
-test "so they are for each kind of contradiction, however the file ends" {
+test "each kind of contradiction names its lines, however the file ends" {
   // Blog is picked first, so a larger outlet's reach can fall as the plan grows.
   Peers.sell(newsstand() + [title("Blog", 1, 1, 100)])
   lines = LineKind.all.map(kind => LineSketch { kind, question: 1 })

@@ -80,7 +80,7 @@ test "each question is about an outlet that could still be next" (
   expect_each_could_be_next(market, cents, markets.booking_of(market, each([], choices), cents))
 }
 
-test "so it is in a crowded market, at every budget" {
+test "in a crowded market, at every budget, each question is about an outlet that could be next" {
   var rng = random.new(each(1..=5))
   sketches = List.filled_by(12, _ => Sketch {
     letter: u8(rng.below(26)),
