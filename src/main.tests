@@ -10,25 +10,30 @@ import ./rates { is_rate }
 
 // ## The fake servers
 
-// The spring edition describes `market`, and the others describe `later_market`.
-type Edition = spring | fall | winter
+table Edition | label: Str {
+  spring_2026 | "2026-spring"
+  fall_2026   | "2026-fall"
+  spring_2027 | "2027-spring"
+  fall_2027   | "2027-fall"
+}
 
+// Unless a test says otherwise, they're README.md's sample market, in 2026-fall.
 shared type Servers {
   market: List<Title> = newsstand(),
-  later_market: List<Title> = fall_market(),
-  editions: List<Edition> = [:spring],  // for each question in turn, and the last for all the rest
+  other_markets: Map<Edition, List<Title>> = Map(),  // for editions whose readers differ
+  editions: List<Edition> = [:fall_2026],  // for each question in turn, and the last for the rest
   wrong_answers: Map<Int, Int> = Map(),  // by the question's number
   wrong_counts: Map<List<Text>, Int> = Map(),  // by the outlets that are asked about
   replies: Map<Int, FakeResponse> = Map(),  // sent in place of answers, by the question's number
   edition_suffix: Text = "",  // added to each edition's name
-  edition_names: List<Text> = ["spring", "fall", "winter"],
   held_back: Int = 0,  // the question whose answer takes 5 s
   household: Int = 1,  // how many people each reader stands for
   charged: Int = 0,
   questions: List<List<Text>> = [],
 }
 
-fn fall_market() -> List<Title> {
+// The sample market's outlets, with readers that give another plan.
+fn later_newsstand() -> List<Title> {
   [
     title("Daily", 100, 1, 700),
     title("Evening", 100, 1, 900),
@@ -55,11 +60,10 @@ Servers is Peers {
     @questions.push(asked.outlets)
     if @replies.get(@charged) is some(reply) { return reply }
 
-    market = if edition is :spring { @market } else { @later_market }
-    readers = markets.people_reached(market, asked.outlets)
+    readers = markets.people_reached(@market_in(edition), asked.outlets)
     people =
       @wrong_answers.get(@charged) else @wrong_counts.get(asked.outlets) else (readers * @household)
-    name = "{@edition_names[Int(edition)]}{@edition_suffix}"
+    name = "{edition.label}{@edition_suffix}"
     FakeResponse {
       body: json.object().put("edition", name).put("people", people).finish(),
       delay_ms: if @charged == @held_back { 5000 } else { 0 },
@@ -70,9 +74,14 @@ Servers is Peers {
 with scenarios
 with Peers = Servers {}
 
-fn Servers.sell(edit self, take market: List<Title>) {
-  @market = market
-  @later_market = market
+fn Servers.market_in(self, edition: Edition) -> List<Title> {
+  @other_markets.get(edition) else @market
+}
+
+fn Servers.sell(edit self, take market: List<Title>) { @market = market }
+
+fn Servers.survey(edit self, edition: Edition, take market: List<Title>) {
+  @other_markets[edition] = market
 }
 
 fn Servers.forget_questions(edit self) {
@@ -84,13 +93,16 @@ fn Servers.count_each_reader_as(edit self, people: Int) { @household = people }
 
 fn Servers.answer_from(edit self, take editions: List<Edition>) { @editions = editions }
 
-fn Servers.change_edition_after(edit self, answers: Int) {
-  @editions = List.filled(answers, Edition.spring) + [:fall]
+fn Servers.move_to_2027_after(edit self, questions: Int) {
+  @editions = List.filled(questions, Edition.fall_2026) + [:spring_2027]
+}
+
+// Both editions of 2027 then have other counts, so that a plan shows which year it's from.
+fn Servers.change_readers_in_2027(edit self) {
+  for edition in [Edition.spring_2027, :fall_2027] { @survey(edition, later_newsstand()) }
 }
 
 fn Servers.end_edition_names_with(edit self, take suffix: Text) { @edition_suffix = suffix }
-
-fn Servers.name_editions(edit self, take names: List<Text>) { @edition_names = names }
 
 fn Servers.hold_back(edit self, question: Int) { @held_back = question }
 
@@ -137,7 +149,7 @@ test "it prints the plan, each gain and the questions spent" {
       Plan: complete, 4 outlets
       Reach: 1,650 people
       Cost: $350.00 of $375.50
-      Survey edition: spring
+      Survey edition: 2026-fall
       Questions spent: 9 of 9
 
       """
@@ -155,7 +167,7 @@ test "when the questions run out, it prints what was settled and doesn't guess t
       Plan: INCOMPLETE, 1 outlet
       Reach: 1,000 people
       Cost: $100.00 of $1,000.00
-      Survey edition: spring
+      Survey edition: 2026-fall
       Questions spent: 6 of 6
       Stopped: {ran_out}
 
@@ -206,6 +218,10 @@ fn picks_in(report: Str) -> List<(Text, Int)> {
     if not price.starts_with("$") { return none }
     (Text(name), try gain.replace(",", "").to_int())
   })
+}
+
+fn edition_shown(run: CommandResult) -> Edition? {
+  Edition.all.first_where(edition => run.stdout.contains("Survey edition: {edition.label}"))
 }
 
 fn money(cents: Int) -> Text { "${(cents / 100).with_commas()}.{(cents % 100).zero_pad(2)}" }
@@ -364,11 +380,12 @@ test "a free outlet is still asked about, since one question can settle it" {
 }
 
 test "a new edition isn't asked about if the questions left can't settle an outlet" {
-  Peers.change_edition_after(6)
+  Peers.change_readers_in_2027()
+  Peers.move_to_2027_after(6)
   with_servers(() => {
     run = run_command("--budget 350 --questions 11")
     expect run.exit_code == 1 and picks_in(run.stdout) == [("Daily", 1000)]
-    expect run.stdout.contains("Survey edition: spring\nStarted again")
+    expect run.stdout.contains("Survey edition: 2026-fall\nStarted again")
     expect run.stdout.contains("Questions spent: 7 of 11\n")
     expect run.stderr.ends_with("(needed: at least 5, left: 4)\n")
     expect_reason_printed(run)
@@ -411,14 +428,14 @@ type Sketches = List<Sketch> where it.size <= 6
 test "at every allowance, no hopeless question is paid for and no outlet is lost" (
   sketches: Sketches,
   budget: Budget,
-  spring_answers: ChangeAfter,
+  change_after: ChangeAfter,
   choices: Choices,
 ) {
   market = markets.market_of(sketches)
   booked = markets.booking_of(market, each([], choices), budget)
-  restart_at = if spring_answers == 0 { 0 } else { spring_answers + 1 }
+  restart_at = if change_after == 0 { 0 } else { change_after + 1 }
   Peers.sell(market)
-  Peers.change_edition_after(spring_answers)
+  Peers.move_to_2027_after(change_after)
 
   with_servers(() => {
     options = "{options_for(booked, budget)} --questions"
@@ -445,13 +462,15 @@ test "at every allowance, no hopeless question is paid for and no outlet is lost
 // ## Editions
 
 test "whenever the edition changes, the plan comes from the new one alone" {
-  Peers.change_edition_after(each(1..9))
+  Peers.change_readers_in_2027()
+  Peers.move_to_2027_after(each(1..9))
   with_servers(() => {
     run = run_command("--budget 350 --questions 50")
     expect run.exit_code == 0
-    expect picks_in(run.stdout) == markets.plan_by_asking_everything(fall_market(), 350_00)
+    expect picks_in(run.stdout) == markets.plan_by_asking_everything(later_newsstand(), 350_00)
     expect run.stdout.ends_with(
-      "Survey edition: fall\nStarted again: the edition changed from spring to fall\n"
+      "Survey edition: 2027-spring\n"
+        + "Started again: the edition changed from 2026-fall to 2027-spring\n"
         + "Questions spent: {Peers.charged} of 50\n"
     )
   })
@@ -459,11 +478,12 @@ test "whenever the edition changes, the plan comes from the new one alone" {
 
 test "if the new edition's plan can't be finished, the one that got further is printed" {
   (allowance, edition, picks) = each(
-    (8, "spring", "Daily Garden"),
-    (13, "spring", "Daily Garden"),
-    (15, "fall", "Evening Motor"),
+    (8, "2026-fall", "Daily Garden"),
+    (13, "2026-fall", "Daily Garden"),
+    (15, "2027-spring", "Evening Motor"),
   )
-  Peers.change_edition_after(7)
+  Peers.change_readers_in_2027()
+  Peers.move_to_2027_after(7)
   with_servers(() => {
     run = run_command("--budget 350 --questions {allowance}")
     expect run.exit_code == 1 and Peers.charged == allowance
@@ -473,7 +493,9 @@ test "if the new edition's plan can't be finished, the one that got further is p
 }
 
 test "a server that keeps switching editions doesn't use up the allowance" {
-  Peers.answer_from(List.filled_by(1000, at => Edition.all[at % 2]))
+  Peers.change_readers_in_2027()
+  both = [Edition.fall_2026, :spring_2027]
+  Peers.answer_from(List.filled_by(1000, at => both[at % 2]))
   with_servers(() => {
     run = run_command("--budget 350 --questions 1000")
     expect run.exit_code == 3 and run.stderr.contains("second change") and Peers.charged == 3
@@ -481,43 +503,48 @@ test "a server that keeps switching editions doesn't use up the allowance" {
 }
 
 test "one stray answer from another edition is two changes" {
-  Peers.answer_from([:spring, :spring, :spring, :fall, :spring])
+  Peers.change_readers_in_2027()
+  Peers.answer_from([:fall_2026, :fall_2026, :fall_2026, :spring_2027, :fall_2026])
   with_servers(() => {
+    reason = "the edition changed from 2027-spring to 2026-fall, "
+      + "which is its second change in this run"
     stdout = """
       Plan: INCOMPLETE, 0 outlets
       Reach: 0 people
       Cost: $0.00 of $350.00
-      Survey edition: fall
-      Started again: the edition changed from spring to fall
+      Survey edition: 2027-spring
+      Started again: the edition changed from 2026-fall to 2027-spring
       Questions spent: 5 of 50
-      Stopped: the edition changed from fall to spring, which is its second change in this run
+      Stopped: {reason}
 
       """
-    stderr =
-      "who-else: the edition changed from fall to spring, which is its second change in this run\n"
+    stderr = "who-else: {reason}\n"
     expect run_command("--budget 350 --questions 50")
       == CommandResult { exit_code: 3, stdout, stderr }
   })
 }
 
 test "whenever a second change comes, its answer is the last that's paid for" {
-  (spring_answers, fall_answers) = (each(1, 5, 8), each(1, 2, 6, 9))
-  third = each(Edition.spring, Edition.winter)
+  (first_count, second_count) = (each(1, 5, 8), each(1, 2, 6, 9))
+  third = each(Edition.fall_2026, Edition.fall_2027)
+  Peers.change_readers_in_2027()
   Peers.answer_from(
-    List.filled(spring_answers, Edition.spring) + List.filled(fall_answers, Edition.fall) + [third]
+    List.filled(first_count, Edition.fall_2026)
+      + List.filled(second_count, Edition.spring_2027)
+      + [third]
   )
   with_servers(() => {
     run = run_command("--budget 350 --questions 50")
-    expect run.exit_code == 3 and Peers.charged == spring_answers + fall_answers + 1
-    expect run.stderr.contains("from fall to {third.name}, which is its second change")
+    expect run.exit_code == 3 and Peers.charged == first_count + second_count + 1
+    expect run.stderr.contains("from 2027-spring to {third.label}, which is its second change")
     expect_rules_kept(run, 50)
   })
 }
 
 test "a second try may be the one that reveals a new edition" {
   Peers.reply_with(7, 503, "")
-  Peers.change_edition_after(7)
-  with_sample_market(() => {
+  Peers.move_to_2027_after(7)
+  with_servers(() => {
     run = run_command("--budget 350 --questions 20")
     expect run.exit_code == 0
     expect_plan_printed(run, newsstand(), 350_00)
@@ -530,10 +557,11 @@ test "a second try may be the one that reveals a new edition" {
 }
 
 test "a new edition is named even if no question is left for it" {
-  Peers.change_edition_after(1)
+  Peers.change_readers_in_2027()
+  Peers.move_to_2027_after(1)
   with_servers(() => {
     run = run_command("--budget 60 --questions 2")
-    expect run.exit_code == 1 and run.stdout.contains("Survey edition: fall\nStarted again")
+    expect run.exit_code == 1 and run.stdout.contains("Survey edition: 2027-spring\nStarted again")
   })
 }
 
@@ -666,12 +694,13 @@ test "a saved report says that its plan can't be relied on" {
 }
 
 test "a contradiction in the new edition puts its warning on the old edition's plan" {
-  Peers.change_edition_after(7)
+  Peers.change_readers_in_2027()
+  Peers.move_to_2027_after(7)
   Peers.answer_wrongly(14, 1)
   with_servers(() => {
     run = run_command("--budget 350 --questions 50")
     expect run.exit_code == 3 and picks_in(run.stdout) == [("Daily", 1000), ("Garden", 300)]
-    expect run.stdout.contains("Survey edition: spring\nStarted again")
+    expect run.stdout.contains("Survey edition: 2026-fall\nStarted again")
     expect run.stderr.contains("don't rely on this plan")
     expect_reason_printed(run)
   })
@@ -695,12 +724,12 @@ test "whatever a server says, the reason is one line and hasn't the token" {
   Peers.end_edition_names_with(words)
 
   with_servers(() => {
-    body = json.object().put("edition", "spring").put("people", words).finish()
+    body = json.object().put("edition", "2026-fall").put("people", words).finish()
     match trouble {
       :refusal => set_peer_behavior("audience", Behavior { response: :status(401), body })
       :nonsense => set_peer_behavior("audience", Behavior { response: :status(200), body })
       :contradiction => Peers.answer_wrongly(3, 500)
-      :second_change => Peers.answer_from([:spring, :fall, :winter])
+      :second_change => Peers.answer_from([:fall_2026, :spring_2027, :fall_2027])
     }
 
     run = run_command("--budget 350 --questions 50")
@@ -732,13 +761,13 @@ fn expect_rules_kept(run: CommandResult, allowance: Int, booked: [Text] = []) {
   spent = run.stdout.cut_text("Questions spent: ").1?.words().first()?.to_int()
   expect spent is some(reported) and Peers.charged <= reported <= allowance
 
-  market = if run.stdout.contains("Survey edition: fall") { fall_market() } else { newsstand() }
-  expect_plan_printed(run, market, 350_00, booked)
+  expect_plan_printed(run, Peers.market_in(edition_shown(run) else :fall_2026), 350_00, booked)
 }
 
 test "whatever fails, the allowance holds and no pick is wrong" {
-  (allowance, spring_answers) = each((7, 99), (10, 99), (18, 7))
-  Peers.change_edition_after(spring_answers)
+  (allowance, change_after) = each((7, 99), (10, 99), (18, 7))
+  Peers.change_readers_in_2027()
+  Peers.move_to_2027_after(change_after)
   with_servers(() => {
     run = simulate(() => run_command("--budget 350 --questions {allowance}"))
     expect_rules_kept(run, allowance)
@@ -760,9 +789,10 @@ type ChangeAfter = Int where 0 <= it <= 12
 
 test "with a flaky server, the allowance holds and no pick is wrong" (
   allowance: Allowance,
-  spring_answers: ChangeAfter,
+  change_after: ChangeAfter,
 ) {
-  Peers.change_edition_after(spring_answers)
+  Peers.change_readers_in_2027()
+  Peers.move_to_2027_after(change_after)
   with_servers(() => {
     set_peer("audience", :flaky(30))
     run = run_command("--budget 350 --questions {allowance}")
@@ -799,13 +829,6 @@ fn first_answers(count: Int) -> Text { full_file.lines()[..count].map(line => "{
 
 fn in_new_edition(answers: Str) -> Text { answers.replace("2026-fall", "2027-spring") }
 
-// Both editions have the sample market's counts.
-fn with_sample_market(scene: fn()) {
-  Peers.sell(newsstand())
-  Peers.name_editions(["2026-fall", "2027-spring", "2027-fall"])
-  with_servers(scene)
-}
-
 fn sample_report(from_file: Int, spent: Int, edition: Str = "2026-fall") -> Text {
   """
     #  Outlet     Price  New people  Per dollar  Total reach
@@ -829,7 +852,7 @@ fn lines_to_check(numbers: Str) -> Text { " (lines to check in the file of answe
 fn names_picked(run: CommandResult) -> Text { picks_in(run.stdout).map(pick => pick.0).join(" ") }
 
 test "each answer is added to a new file, and the next run only buys its first question" {
-  with_sample_market(() => {
+  with_servers(() => {
     expect run_command(usual) == CommandResult { stdout: sample_report(0, 9) }
     expect read_file("kept") == full_file
 
@@ -841,7 +864,7 @@ test "each answer is added to a new file, and the next run only buys its first q
 
 test "with a file, runs that have too few questions go on from each other" {
   command = "--answers kept --budget 350 --questions 4"
-  with_sample_market(() => {
+  with_servers(() => {
     for (picks, from_file) in [("", 0), ("Daily Garden", 3)] {
       run = run_command(command)
       expect run.exit_code == 1 and names_picked(run) == picks
@@ -856,7 +879,7 @@ test "with a file, runs that have too few questions go on from each other" {
 }
 
 test "the file is used even with no question left" {
-  with_sample_market(() => {
+  with_servers(() => {
     write_file("kept", full_file)
     expect run_command("--answers kept --budget 350 --questions 1")
       == CommandResult { stdout: sample_report(8, 1).replace("1 of 20", "1 of 1") }
@@ -864,7 +887,7 @@ test "the file is used even with no question left" {
 }
 
 test "with no questions, the file alone gives as much of the plan as it can" {
-  with_sample_market(() => {
+  with_servers(() => {
     write_file("kept", full_file)
     run = run_command("--answers kept --budget 300 --questions 0")
     expect run.exit_code == 1 and names_picked(run) == "Daily Garden Motor"
@@ -892,7 +915,7 @@ test "with no questions, the edition is that of the file's last whole answer" {
     (newer[..40], "2026-fall", 9),
     (newer + first_answers(1), "2026-fall", 9),
   )
-  with_sample_market(() => {
+  with_servers(() => {
     write_file("kept", full_file + last_line)
     run = run_command("--answers kept --budget 350 --questions 0")
     expect run.exit_code == if from_file == 9 { 0 } else { 1 }
@@ -903,7 +926,7 @@ test "with no questions, the edition is that of the file's last whole answer" {
 }
 
 test "with no questions and no answers, there's no edition" {
-  with_sample_market(() => {
+  with_servers(() => {
     run = run_command("--answers kept --budget 350 --questions 0")
     expect run.exit_code == 1
       and read_file("kept") == ""
@@ -914,7 +937,7 @@ test "with no questions and no answers, there's no edition" {
 }
 
 test "another budget only buys the answers that differ" {
-  with_sample_market(() => {
+  with_servers(() => {
     write_file("kept", full_file)
     run = run_command("--answers kept --budget 300 --questions 20")
     expect run.exit_code == 0
@@ -925,7 +948,7 @@ test "another budget only buys the answers that differ" {
 }
 
 test "after a change of price, the answers serve in another order" {
-  with_sample_market(() => {
+  with_servers(() => {
     Peers.sell(newsstand().map(title => {
       if title.name == "Garden" { Title { ..title, cents: 25_00 } } else { title }
     }))
@@ -939,7 +962,7 @@ test "after a change of price, the answers serve in another order" {
 }
 
 test "once an outlet has left the price list, the answers without it still serve" {
-  with_sample_market(() => {
+  with_servers(() => {
     Peers.sell(newsstand().filter(title => title.name != "Daily"))
     write_file("kept", full_file)
     run = run_command(usual)
@@ -953,7 +976,7 @@ test "once an outlet has left the price list, the answers without it still serve
 
 test "a first question whose reply is lost is bought again before the file is used" {
   Peers.reply_with(1, 0, "")  // This closes the connection with no reply.
-  with_sample_market(() => {
+  with_servers(() => {
     write_file("kept", full_file)
     run = run_command("--answers kept --budget 350 --questions 2")
     spent = "2 of 2 (1 got no answer, but may have been charged for)"
@@ -964,8 +987,8 @@ test "a first question whose reply is lost is bought again before the file is us
 }
 
 test "a file from an older edition answers nothing, and is no restart" {
-  Peers.change_edition_after(0)
-  with_sample_market(() => {
+  Peers.move_to_2027_after(0)
+  with_servers(() => {
     write_file("kept", full_file)
     expect run_command(usual) == CommandResult { stdout: sample_report(0, 9, "2027-spring") }
     expect read_file("kept") == full_file + in_new_edition(full_file)
@@ -973,8 +996,8 @@ test "a file from an older edition answers nothing, and is no restart" {
 }
 
 test "the answer that reveals a new edition serves when the plan is started again" {
-  Peers.change_edition_after(6)
-  with_sample_market(() => {
+  Peers.move_to_2027_after(6)
+  with_servers(() => {
     restart = "Started again: the edition changed from 2026-fall to 2027-spring"
     expect run_command(usual)
       == CommandResult { stdout: sample_report(1, 15, "2027-spring\n{restart}") }
@@ -983,7 +1006,7 @@ test "the answer that reveals a new edition serves when the plan is started agai
 
 test "an answer from the file is checked for contradictions, once the run comes to it" {
   contents = full_file.replace("1300", "1900")
-  with_sample_market(() => {
+  with_servers(() => {
     write_file("kept", contents)
     expect run_command("--answers kept --budget 100 --questions 20").exit_code == 0
 
@@ -999,7 +1022,7 @@ test "an answer from the file is checked for contradictions, once the run comes 
 
 test "a run keeps others out of its file until it's killed, and the next one goes on" {
   Peers.hold_back(6)
-  with_sample_market(() => {
+  with_servers(() => {
     first = start_command(usual)
     wait(2s)
     stderr = "who-else: can't use the file of answers, so nothing was asked: "
@@ -1025,7 +1048,7 @@ test "a file that can't be used is named, and left as it was" {
     ("{full_file}{other_count}\n", two_counts),
     ("{full_file}{other_count}\n\{\"edi", two_counts),
   )
-  with_sample_market(() => {
+  with_servers(() => {
     write_file("kept", contents)
     stderr = "who-else: can't use the file of answers, so nothing was asked: kept: {flaw}\n"
     expect run_command(usual) == CommandResult { exit_code: 2, stderr }
@@ -1035,7 +1058,7 @@ test "a file that can't be used is named, and left as it was" {
 
 test "a file that can't be created or written is refused before anything is asked" {
   path: Str = each("nowhere/kept", "folder", "denied")
-  with_sample_market(() => {
+  with_servers(() => {
     write_file("folder/kept", "")
     write_file("denied", full_file)
     main_host().edit_disk(disk => disk.denied = ["denied"])
@@ -1047,9 +1070,9 @@ test "a file that can't be created or written is refused before anything is aske
 
 test "a last line with no line break is finished if it's whole, and dropped if it isn't" {
   (cut, lines_kept) = each((1, 9), (2, 8))
-  with_sample_market(() => {
+  with_servers(() => {
     write_file("kept", full_file[..full_file.size - cut])
-    Peers.change_edition_after(0)
+    Peers.move_to_2027_after(0)
     expect run_command(usual).exit_code == 0
     expect read_file("kept") == first_answers(lines_kept) + in_new_edition(full_file)
   })
@@ -1057,7 +1080,7 @@ test "a last line with no line break is finished if it's whole, and dropped if i
 
 test "an answer that disagrees with the file is a contradiction" {
   Peers.answer_wrongly(1, 21)
-  with_sample_market(() => {
+  with_servers(() => {
     write_file("kept", full_file)
     run = run_command(usual)
     expect run.exit_code == 3 and run.stdout.starts_with("Plan: INCOMPLETE, 0 outlets\n")
@@ -1072,9 +1095,9 @@ test "an answer that disagrees with the file is a contradiction" {
 }
 
 test "if the answer that reveals a new edition disagrees with the file, there's no restart" {
-  Peers.change_edition_after(6)
+  Peers.move_to_2027_after(6)
   Peers.answer_wrongly(7, 1301)
-  with_sample_market(() => {
+  with_servers(() => {
     write_file("kept", in_new_edition(full_file))
     run = run_command(usual)
     expect run.exit_code == 3 and picks_in(run.stdout) == [("Daily", 1000)] and Peers.charged == 7
@@ -1088,26 +1111,28 @@ test "if the answer that reveals a new edition disagrees with the file, there's 
 
 test "an answer that contradicts the run's earlier ones isn't kept" {
   Peers.answer_wrongly(6, 900)
-  with_sample_market(() => {
+  with_servers(() => {
     expect run_command(usual).exit_code == 3 and read_file("kept") == first_answers(5)
   })
 }
 
 test "answers that show a change of edition are kept, under the server's own names" {
-  Peers.answer_from([:spring, :fall, :winter])
+  editions: List<Edition> = [:fall_2026, :spring_2027, :fall_2027]
+  Peers.change_readers_in_2027()
+  Peers.answer_from(editions)
   Peers.end_edition_names_with(" placeholder-token")
   with_servers(() => {
     run = run_command(usual)
     expect run.exit_code == 3 and run.stderr.contains("second change")
     expect_reason_printed(run)
     expect read_file("kept")?.lines().map(line => Text(line.cut(',').0))
-      == Edition.all.map(edition => "\{\"edition\":\"{edition.name} placeholder-token\"")
+      == editions.map(edition => "\{\"edition\":\"{edition.label} placeholder-token\"")
   })
 }
 
 test "when an answer can't be written, nothing more is asked, and no outlet is lost" {
   (written, picks) = each((0, 0), (4, 1), (8, 4))
-  with_sample_market(() => {
+  with_servers(() => {
     Peers.hold_back(written + 1)
     process = start_command(usual)
     wait(2s)
@@ -1126,7 +1151,7 @@ test "when an answer can't be written, nothing more is asked, and no outlet is l
 data Rerun {
   budget: Budget,
   allowance: Allowance,
-  starts_in_fall: Bool,
+  starts_in_2027: Bool,
   change_after: ChangeAfter,
   choices: Choices,
 }
@@ -1142,13 +1167,13 @@ data Forecast { edition: Edition?, bought: List<Bought>, from_file: Int, is_comp
 // edition of each bought answer in turn, and the last is for all the rest.
 fn forecast(
   file: [Bought],
-  due: [List<List<Text>>],
+  due: Map<Edition, List<List<Text>>>,
   editions: [Edition],
   allowance: Int,
 ) -> Forecast {
   var edition = if allowance == 0 { file.last()?.edition } else { none }
   var bought = List<Bought>(), from_file = 0, at = 0, must_buy = false
-  while due[Int(edition else editions[0])].get(at) is some(names) {
+  while due[edition else editions[0]].get(at) is some(names) {
     at += 1
     if not must_buy
         and (file + bought).any(
@@ -1172,17 +1197,13 @@ fn forecast(
   Forecast { edition, bought, from_file, is_complete: true }
 }
 
-fn Servers.count_other_readers_in_fall(edit self) {
-  for edit title in @later_market { title.readers = title.readers.map(reader => reader * 3 % 7) }
-}
-
 test "over any runs, no more is bought than has to be, and each plan is as it is with no file" (
   sketches: Sketches,
   reruns: Reruns,
 ) {
   Peers.sell(markets.market_of(sketches))
-  Peers.count_other_readers_in_fall()
-  market_in = [Peers.market, Peers.later_market]
+  Peers.survey(:spring_2027, markets.with_other_readers(Peers.market))
+  both = [Edition.fall_2026, :spring_2027]
   may_book = each(false, true)
 
   with_servers(() => {
@@ -1195,15 +1216,15 @@ test "over any runs, no more is bought than has to be, and each plan is as it is
       }
 
       options = "{options_for(booked, rerun.budget)} --questions"
-      due = [Edition.spring, Edition.fall].map(edition => {
+      due = Map.of(both, edition => {
         Peers.answer_from([edition])
         Peers.forget_questions()
         expect run_command("{options} 1000").exit_code == 0
-        Peers.questions
+        (edition, Peers.questions)
       })
 
-      first = if rerun.starts_in_fall { 1 } else { 0 }
-      editions = List.filled(rerun.change_after, Edition.all[first]) + [Edition.all[1 - first]]
+      first = if rerun.starts_in_2027 { 1 } else { 0 }
+      editions = List.filled(rerun.change_after, both[first]) + [both[1 - first]]
       expected = forecast(file, due, editions, rerun.allowance)
       Peers.answer_from(editions)
       Peers.forget_questions()
@@ -1215,21 +1236,16 @@ test "over any runs, no more is bought than has to be, and each plan is as it is
         "Answers from the file: {expected.from_file}\nQuestions spent: {expected.bought.size} of "
       )
 
-      shown = if run.stdout.contains("Survey edition: fall") {
-        Edition.fall
-      } else {
-        Edition.spring
-      }
-
-      if expected.is_complete { expect shown == (expected.edition else :spring) }
-      expect_plan_printed(run, market_in[Int(shown)], rerun.budget, booked)
+      shown = edition_shown(run) else :fall_2026
+      if expected.is_complete { expect shown == (expected.edition else :fall_2026) }
+      expect_plan_printed(run, Peers.market_in(shown), rerun.budget, booked)
 
       file += expected.bought
       expect read_file("kept")
         == file
           .map(answer => {
-            people = markets.people_reached(market_in[Int(answer.edition)], answer.names)
-            line = json.object().put("edition", answer.edition.name).put("outlets", answer.names)
+            people = markets.people_reached(Peers.market_in(answer.edition), answer.names)
+            line = json.object().put("edition", answer.edition.label).put("outlets", answer.names)
             line.put("people", people).finish() + "\n"
           })
           .join("")
@@ -1238,7 +1254,7 @@ test "over any runs, no more is bought than has to be, and each plan is as it is
 }
 
 test "however a run is stopped, the file works, and lacks at most the answer under way" {
-  with_sample_market(() => {
+  with_servers(() => {
     _ = simulate(() => run_command(usual))
     wait(1m)  // A question may still be on its way.
 
@@ -1253,7 +1269,7 @@ test "however a run is stopped, the file works, and lacks at most the answer und
 }
 
 test "a power cut that leaves zeros for an answer loses just that one" {
-  with_sample_market(() => {
+  with_servers(() => {
     _ = simulate(
       replay: "crash(Disk.sync_yielding, 3), torn_power_loss(crash, 1)",
       () => run_command(usual),
@@ -1265,7 +1281,7 @@ test "a power cut that leaves zeros for an answer loses just that one" {
 }
 
 test "runs that start together never buy the same answer, apart from their first" {
-  with_sample_market(() => {
+  with_servers(() => {
     runs = simulate(only: [], () => tasks.map_index(3, _ => run_command(usual)))
     finished = runs.count(run => run.exit_code == 0)
     refused = runs.count(run => run.exit_code == 2 and run.stderr.contains("another run"))
@@ -1276,19 +1292,17 @@ test "runs that start together never buy the same answer, apart from their first
 
 // ## Stray answers and the file
 
-fn Servers.give_motor_new_readers_in_fall(edit self) {
-  @later_market = @market.map(old_title => {
-    if old_title.name == "Motor" { title("Motor", 100, 5001, 9001) } else { old_title }
-  })
-}
-
-// The file has one run in 2026-spring, and the server has since moved to 2026-fall.
+// The file has one run in 2026-spring, and the server has since moved to 2026-fall, in which
+// Motor has new readers.
 fn with_spring_file(scene: fn()) {
-  Peers.give_motor_new_readers_in_fall()
-  Peers.name_editions(["2026-spring", "2026-fall"])
+  Peers.survey(:fall_2026, newsstand().map(usual_title => {
+    if usual_title.name == "Motor" { title("Motor", 100, 5001, 9001) } else { usual_title }
+  }))
+
+  Peers.answer_from([:spring_2026])
   with_servers(() => {
     expect run_command(usual).exit_code == 0
-    Peers.answer_from([:fall])
+    Peers.answer_from([:fall_2026])
     Peers.forget_questions()
     scene()
   })
@@ -1296,7 +1310,7 @@ fn with_spring_file(scene: fn()) {
 
 test "a stray answer stops the run, even if the file has its edition's whole plan" {
   with_spring_file(() => {
-    Peers.answer_from([:fall, :fall, :fall, :spring, :fall])
+    Peers.answer_from([:fall_2026, :fall_2026, :fall_2026, :spring_2026, :fall_2026])
     run = run_command(usual)
     expect run.exit_code == 3 and run.stdout.starts_with("Plan: INCOMPLETE, 0 outlets\n")
     expect run.stdout.ends_with(
@@ -1312,7 +1326,7 @@ test "a stray answer stops the run, even if the file has its edition's whole pla
 
 test "with no question left to confirm an edition, the questions have run out" {
   with_spring_file(() => {
-    Peers.answer_from([:fall, :fall, :fall, :spring, :fall])
+    Peers.answer_from([:fall_2026, :fall_2026, :fall_2026, :spring_2026, :fall_2026])
     run = run_command("--answers kept --budget 350 --questions 4")
     expect run.exit_code == 1 and run.stdout.starts_with("Plan: INCOMPLETE, 0 outlets\n")
     expect run.stdout.ends_with(
@@ -1323,9 +1337,9 @@ test "with no question left to confirm an edition, the questions have run out" {
 
 test "a stray first answer costs two more questions, and the plan is still today's" {
   (first, restart, questions): (Edition, Str, List<List<Text>>) = each(
-    (:fall, "", [["Puzzle"]]),
+    (:fall_2026, "", [["Puzzle"]]),
     (
-      :spring,
+      :spring_2026,
       "Started again: the edition changed from 2026-spring to 2026-fall\n",
       [["Puzzle"], ["Garden"], ["Puzzle"]],
     ),
@@ -1333,7 +1347,7 @@ test "a stray first answer costs two more questions, and the plan is still today
   with_spring_file(() => {
     expect run_command(usual).exit_code == 0 and read_file("kept")?.lines().size == 18
 
-    Peers.answer_from([first, :fall])
+    Peers.answer_from([first, :fall_2026])
     Peers.forget_questions()
     run = run_command(usual)
     expect run.exit_code == 0 and names_picked(run) == "Motor Daily Garden Evening"
@@ -1345,7 +1359,9 @@ test "a stray first answer costs two more questions, and the plan is still today
   })
 }
 
-type EarlierRuns = List<Edition> where 1 <= it.size <= 3
+// The editions of the runs that filled the file. Each is the stray answer's, today's or a third.
+type EarlierEdition = Edition where it is not :fall_2027
+type EarlierRuns = List<EarlierEdition> where 1 <= it.size <= 3
 
 test "wherever one stray answer comes, a complete plan is today's" (
   sketches: Sketches,
@@ -1354,7 +1370,7 @@ test "wherever one stray answer comes, a complete plan is today's" (
   choices: Choices,
 ) {
   Peers.sell(markets.market_of(sketches))
-  Peers.count_other_readers_in_fall()
+  Peers.survey(:fall_2026, markets.with_other_readers(Peers.market))
   booked = markets.booking_of(Peers.market, each([], choices), budget)
   command = "--answers kept {options_for(booked, budget)} --questions 99"
 
@@ -1367,7 +1383,7 @@ test "wherever one stray answer comes, a complete plan is today's" (
     contents = read_file("kept") else panic("a run creates its file")
     for stray_at in 0..4 {
       write_file("kept", contents)
-      Peers.answer_from(List.filled(stray_at, Edition.fall) + [:spring, :fall])
+      Peers.answer_from(List.filled(stray_at, Edition.fall_2026) + [:spring_2026, :fall_2026])
       Peers.forget_questions()
       run = run_command(command)
       if run.exit_code != 0 {
@@ -1379,9 +1395,9 @@ test "wherever one stray answer comes, a complete plan is today's" (
       // plan needs no other.
       passes_for_today = stray_at == 0
         and Peers.charged == 1
-        and (earlier_runs.last() == :spring or run.stdout.contains("from the file: 0\n"))
-      expect run.stdout.contains("Survey edition: spring") == passes_for_today
-      market = if passes_for_today { Peers.market } else { Peers.later_market }
+        and (earlier_runs.last() == :spring_2026 or run.stdout.contains("from the file: 0\n"))
+      expect run.stdout.contains("Survey edition: 2026-spring") == passes_for_today
+      market = Peers.market_in(if passes_for_today { :spring_2026 } else { :fall_2026 })
       expect_plan_printed(run, market, budget, booked)
     }
   })
@@ -1402,7 +1418,7 @@ test "a reply that's pending, partial or an error stops the run, and stays out o
     (200, `{"error": "placeholder-token has expired"}`, "the reply reported an error"),
   )
   Peers.reply_with(3, status, body)
-  with_sample_market(() => {
+  with_servers(() => {
     run = run_command(usual)
     expect run.exit_code == 3 and run.stdout.starts_with("Plan: INCOMPLETE, 0 outlets\n")
     expect run.stdout.ends_with(
@@ -1417,7 +1433,7 @@ test "a reply that's pending, partial or an error stops the run, and stays out o
 test "a pending reply to a second try stops the run, even if it has the true count" {
   Peers.reply_with(7, 429, "")
   Peers.reply_with(8, 202, `{"edition": "2026-fall", "people": 1300}`)
-  with_sample_market(() => {
+  with_servers(() => {
     run = run_command("--budget 350 --questions 20")
     expect run.exit_code == 3 and names_picked(run) == "Daily"
     expect run.stdout.contains("Plan: INCOMPLETE")
@@ -1430,7 +1446,7 @@ test "a pending reply to a second try stops the run, even if it has the true cou
 }
 
 test "with a partial price list, nothing is asked, and the file is left as it was" {
-  with_sample_market(() => {
+  with_servers(() => {
     body = json.object().put("outlets", markets.outlets_of(newsstand())).finish()
     set_peer_behavior("prices", Behavior { response: :status(206), body })
     write_file("kept", full_file)
@@ -1446,7 +1462,7 @@ test "a 201 with a null error is an answer" {
     Peers.reply_with(at + 1, 201, line.replace("}", `,"error":null}`))
   }
 
-  with_sample_market(() => {
+  with_servers(() => {
     expect run_command(usual) == CommandResult { stdout: sample_report(0, 9) }
   })
 }
@@ -1464,7 +1480,7 @@ fn remove_lines(numbers: [Int]) {
 
 test "a wrong line stops each run, which names it, until it's taken out" {
   Peers.answer_wrongly(2, 250)
-  with_sample_market(() => {
+  with_servers(() => {
     for (from_file, spent) in [(0, 7), (5, 2)] {
       run = run_command(usual)
       expect run.exit_code == 3 and names_picked(run) == "Daily"
@@ -1482,7 +1498,7 @@ test "a wrong line stops each run, which names it, until it's taken out" {
 
 test "every line that repeats a clashing answer is named" {
   Peers.answer_wrongly(11, 21)
-  with_sample_market(() => {
+  with_servers(() => {
     for _ in 0..2 { expect run_command(usual).exit_code == 0 }
 
     run = run_command(usual)
@@ -1539,9 +1555,10 @@ fn expect_clash_named(
     }
 
     match sketch.kind {
-      :answer => json.encode(KeptLine { edition: "spring", outlets, people })
-      :reordered => json.encode(KeptLine { edition: "spring", outlets: outlets.reversed(), people })
-      :other_edition => json.encode(KeptLine { edition: "fall", outlets, people })
+      :answer => json.encode(KeptLine { edition: "2026-fall", outlets, people })
+      :reordered =>
+        json.encode(KeptLine { edition: "2026-fall", outlets: outlets.reversed(), people })
+      :other_edition => json.encode(KeptLine { edition: "2027-spring", outlets, people })
       :blank => " "
     }
   })
@@ -1557,7 +1574,7 @@ fn expect_clash_named(
   var numbers = List<Int>()
   for at, text in contents.lines() {
     line = json.try_decode<KeptLine>(text) else continue
-    if line.edition == "spring" and clash.has(Set.of(line.outlets)) { numbers.push(at + 1) }
+    if line.edition == "2026-fall" and clash.has(Set.of(line.outlets)) { numbers.push(at + 1) }
   }
 
   expect run.exit_code == 3
@@ -1604,9 +1621,9 @@ test "each kind of contradiction names its lines, however the file ends" {
 }
 
 test "after a restart, the lines are the new edition's, even if the old plan is printed" {
-  Peers.change_edition_after(7)
+  Peers.move_to_2027_after(7)
   Peers.answer_wrongly(14, 1)
-  with_sample_market(() => {
+  with_servers(() => {
     run = run_command(usual)
     expect run.stdout.contains("Survey edition: 2026-fall\nStarted again")
     expect run.stdout.ends_with("cut the reach from 1000 to 1" + lines_to_check("11"))
@@ -1616,7 +1633,7 @@ test "after a restart, the lines are the new edition's, even if the old plan is 
 // ## Booked outlets
 
 test "the plan begins with a booked outlet, and the rest are picked by what they add to it" {
-  with_sample_market(() => {
+  with_servers(() => {
     stdout = """
       #  Outlet     Price  New people  Per dollar  Total reach
       1  Evening  $100.00         950        9.50          950
@@ -1638,7 +1655,7 @@ test "the plan begins with a booked outlet, and the rest are picked by what they
 }
 
 test "booked outlets keep their order, and needn't be good buys" {
-  with_sample_market(() => {
+  with_servers(() => {
     run = run_command("--budget 250 --questions 20 --booked Motor --booked Puzzle")
     expect run.exit_code == 0
     expect picks_in(run.stdout) == [("Motor", 400), ("Puzzle", 20), ("Daily", 990)]
@@ -1677,7 +1694,7 @@ test "a booked outlet comes ahead of a free one" {
 }
 
 test "too few questions only stop a run after its booked outlets" {
-  with_sample_market(() => {
+  with_servers(() => {
     run = run_command("--budget 350 --questions 3 --booked Evening")
     expect run.exit_code == 1 and picks_in(run.stdout) == [("Evening", 950)]
     expect run.stdout.contains("Plan: INCOMPLETE, 1 outlet\nBooked: 1\n")
@@ -1690,7 +1707,7 @@ test "too few questions only stop a run after its booked outlets" {
 
 test "if the questions run out among the booked outlets, only those with a row are counted" {
   (allowance, picks, cost) = each((1, "Motor", 100), (0, "", 0))
-  with_sample_market(() => {
+  with_servers(() => {
     run = run_command("--budget 350 --questions {allowance} --booked Motor --booked Puzzle")
     expect run.exit_code == 1 and names_picked(run) == picks
     expect run.stdout.contains(
@@ -1702,7 +1719,7 @@ test "if the questions run out among the booked outlets, only those with a row a
 }
 
 test "the file keeps and answers the questions about booked outlets" {
-  with_sample_market(() => {
+  with_servers(() => {
     expect run_command(usual).exit_code == 0
 
     Peers.forget_questions()
@@ -1715,7 +1732,7 @@ test "the file keeps and answers the questions about booked outlets" {
 }
 
 test "with no questions, the file answers for booked outlets in another order" {
-  with_sample_market(() => {
+  with_servers(() => {
     write_file("kept", full_file)
     run = run_command("--answers kept --budget 150 --questions 0 --booked Garden --booked Daily")
     expect run.exit_code == 0 and picks_in(run.stdout) == [("Garden", 300), ("Daily", 1000)]
@@ -1729,19 +1746,20 @@ test "with no questions, the file answers for booked outlets in another order" {
 }
 
 test "whenever the edition changes, the booked outlets are measured again" {
-  spring_answers = each(1..=5)
-  Peers.change_edition_after(spring_answers)
+  change_after = each(1..=5)
+  Peers.change_readers_in_2027()
+  Peers.move_to_2027_after(change_after)
   with_servers(() => {
     run = run_command("--budget 350 --questions 50 --booked Puzzle --booked Daily")
-    expect run.exit_code == 0 and run.stdout.contains("Survey edition: fall\nStarted again")
-    expect Peers.questions[spring_answers + 1..].starts_with([["Puzzle"], ["Puzzle", "Daily"]])
+    expect run.exit_code == 0 and run.stdout.contains("Survey edition: 2027-spring\nStarted again")
+    expect Peers.questions[change_after + 1..].starts_with([["Puzzle"], ["Puzzle", "Daily"]])
     expect_rules_kept(run, 50, ["Puzzle", "Daily"])
   })
 }
 
 test "a booked outlet that cuts the reach is a contradiction, and has no row" {
   Peers.answer_wrongly(2, 399)
-  with_sample_market(() => {
+  with_servers(() => {
     run = run_command("{usual} --booked Motor --booked Puzzle")
     expect run.exit_code == 3 and names_picked(run) == "Motor" and Peers.charged == 2
     expect run.stdout.contains("Booked: 1\n") and read_file("kept")?.lines().size == 1
@@ -1752,7 +1770,8 @@ test "a booked outlet that cuts the reach is a contradiction, and has no row" {
 }
 
 test "whatever fails, the plan begins with the booked outlets, and no pick is wrong" {
-  Peers.change_edition_after(each(1, 99))
+  Peers.change_readers_in_2027()
+  Peers.move_to_2027_after(each(1, 99))
   with_servers(() => {
     run = simulate(() => run_command("--budget 350 --questions 9 --booked Puzzle --booked Daily"))
     expect_rules_kept(run, 9, ["Puzzle", "Daily"])

@@ -37,6 +37,11 @@ pub fn market_of(sketches: [Sketch]) -> List<Title> {
   market
 }
 
+// The same outlets at the same prices, as another edition of the survey might find them.
+pub fn with_other_readers(market: [Title]) -> List<Title> {
+  market.map(title => Title { ..title, readers: title.readers.map(reader => reader * 3 % 7) })
+}
+
 pub fn outlets_of(market: [Title]) -> List<Outlet> {
   market.map(title => Outlet { name: title.name, price: Usd.units(title.cents) })
 }
