@@ -1,137 +1,16 @@
 // These tests run the real main against fakes of the two servers, on a simulated network and clock.
 import json { Json }
-import server/scenarios {
-  Behavior, CommandResult, FakeResponse, PeerRequest, Peers, main_host, peer_address, read_file,
-  run_command, set_disk_fault, set_peer, set_peer_behavior, start_command, wait, write_file,
-}
 import tasks
+import server/scenarios {
+  Behavior, CommandResult, Peers, main_host, read_file, run_command, set_disk_fault, set_peer,
+  set_peer_behavior, start_command, wait, write_file,
+}
 import ./markets { Budget, Choices, Sketch, Title, newsstand, title }
 import ./rates { is_rate }
-
-// ## The fake servers
-
-table Edition | label: Str {
-  spring_2026 | "2026-spring"
-  fall_2026   | "2026-fall"
-  spring_2027 | "2027-spring"
-  fall_2027   | "2027-fall"
-}
-
-// Unless a test says otherwise, they're README.md's sample market, in 2026-fall.
-shared type Servers {
-  market: List<Title> = newsstand(),
-  other_markets: Map<Edition, List<Title>> = Map(),  // for editions whose readers differ
-  editions: List<Edition> = [:fall_2026],  // for each question in turn, and the last for the rest
-  wrong_answers: Map<Int, Int> = Map(),  // by the question's number
-  wrong_counts: Map<List<Text>, Int> = Map(),  // by the outlets that are asked about
-  replies: Map<Int, FakeResponse> = Map(),  // sent in place of answers, by the question's number
-  edition_suffix: Text = "",  // added to each edition's name
-  held_back: Int = 0,  // the question whose answer takes 5 s
-  household: Int = 1,  // how many people each reader stands for
-  charged: Int = 0,
-  questions: List<List<Text>> = [],
-}
-
-// The sample market's outlets, with readers that give another plan.
-fn later_newsstand() -> List<Title> {
-  [
-    title("Daily", 100, 1, 700),
-    title("Evening", 100, 1, 900),
-    title("Garden", 50, 2001, 2100),
-    title("Motor", 100, 2201, 2700),
-    title("Puzzle", 40, 891, 910),
-  ]
-}
-
-data Asked is Json { outlets: List<Text> }
-
-Servers is Peers {
-  fn respond(edit self, request: PeerRequest) -> FakeResponse {
-    if request.peer == "prices" {
-      expect request.route == ["GET", "prices"] and request.header("authorization") is none
-      return FakeResponse { body: "\{\"outlets\":{json.encode(markets.outlets_of(@market))}}" }
-    }
-
-    expect request.route == ["POST", "reach"]
-    expect request.header("authorization") == "Bearer placeholder-token"
-    asked = json.try_decode<Asked>(request.body) else panic("a question is JSON")
-    edition = @editions[min(@charged, @editions.size - 1)]
-    @charged += 1
-    @questions.push(asked.outlets)
-    if @replies.get(@charged) is some(reply) { return reply }
-
-    readers = markets.people_reached(@market_in(edition), asked.outlets)
-    people =
-      @wrong_answers.get(@charged) else @wrong_counts.get(asked.outlets) else (readers * @household)
-    name = "{edition.label}{@edition_suffix}"
-    FakeResponse {
-      body: json.object().put("edition", name).put("people", people).finish(),
-      delay_ms: if @charged == @held_back { 5000 } else { 0 },
-    }
-  }
-}
+import ./rig/servers { Edition, Servers, later_newsstand, with_servers }
 
 with scenarios
-with Peers = Servers {}
-
-fn Servers.market_in(self, edition: Edition) -> List<Title> {
-  @other_markets.get(edition) else @market
-}
-
-fn Servers.sell(edit self, take market: List<Title>) { @market = market }
-
-fn Servers.survey(edit self, edition: Edition, take market: List<Title>) {
-  @other_markets[edition] = market
-}
-
-fn Servers.forget_questions(edit self) {
-  @charged = 0
-  @questions.clear()
-}
-
-fn Servers.count_each_reader_as(edit self, people: Int) { @household = people }
-
-fn Servers.answer_from(edit self, take editions: List<Edition>) { @editions = editions }
-
-fn Servers.move_to_2027_after(edit self, questions: Int) {
-  @editions = List.filled(questions, Edition.fall_2026) + [:spring_2027]
-}
-
-// Both editions of 2027 then have other counts, so that a plan shows which year it's from.
-fn Servers.change_readers_in_2027(edit self) {
-  for edition in [Edition.spring_2027, :fall_2027] { @survey(edition, later_newsstand()) }
-}
-
-fn Servers.end_edition_names_with(edit self, take suffix: Text) { @edition_suffix = suffix }
-
-fn Servers.hold_back(edit self, question: Int) { @held_back = question }
-
-fn Servers.answer_wrongly(edit self, question: Int, people: Int) {
-  @wrong_answers[question] = people
-}
-
-fn Servers.miscount(edit self, take outlets: List<Text>, people: Int) {
-  @wrong_counts[outlets] = people
-}
-
-fn Servers.answer_rightly(edit self) {
-  @wrong_answers.clear()
-  @wrong_counts.clear()
-}
-
-fn Servers.reply_with(edit self, question: Int, status: Int, take body: Text) {
-  @replies[question] = FakeResponse { status, body }
-}
-
-fn with_servers(without: Str = "", scene: fn()) {
-  variables: [Str] = [
-    "PRICES_URL={peer_address("prices")}",
-    "AUDIENCE_URL={peer_address("audience")}",
-    "AUDIENCE_TOKEN=placeholder-token",
-  ]
-  settings = variables.filter(variable => variable.cut('=').0 != without)
-  scenarios.run(main, autostart: false, settings: settings, scene)
-}
+with Peers = Servers()
 
 const ran_out = "the questions ran out before the next outlet was settled"
 
