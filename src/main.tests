@@ -6,6 +6,9 @@ import server/scenarios {
   set_peer_behavior, start_command, wait, write_file,
 }
 import ./markets { Budget, Choices, Sketch, Title, newsstand, title }
+import ./models/clashes { clashing }
+import ./models/reruns { Bought, forecast }
+import ./models/stops { expected_stop }
 import ./rig/inputs {
   Allowance, ChangeAfter, Sketches, first_answers, full_file, options_for, usual,
 }
@@ -192,37 +195,6 @@ test "a new edition isn't asked about if the questions left can't settle an outl
     expect run.stderr.ends_with("(needed: at least 5, left: 4)\n")
     expect_reason_printed(run)
   })
-}
-
-// Returns the questions that a run should spend, and why it should stop if it can't finish.
-// `questions` are those of a run with no limit, in which the plan starts again at `restart_at`.
-fn expected_stop(
-  market: [Title],
-  booked: [Text],
-  budget_cents: Int,
-  questions: [List<Text>],
-  restart_at: Int,
-  allowance: Int,
-) -> (Int, Text?) {
-  for spent, names in questions {
-    (plan, candidate) = (names[..names.size - 1], names[names.size - 1])
-    cost = market.filter(title => plan.has(title.name)).sum(title => title.cents)
-    answered = questions[(if spent >= restart_at { restart_at } else { 0 })..spent]
-    needed = market.count(title => {
-      cost + title.cents <= budget_cents and not answered.any(asked => asked.has(title.name))
-    })
-
-    left = allowance - spent
-    is_free = market.any(title => title.name == candidate and title.cents == 0)
-    if left < needed and not is_free and not booked.has(candidate) {
-      numbers = "needed: at least {needed}, left: {left}"
-      return (spent, "too few questions to settle the next outlet ({numbers})")
-    }
-
-    if left == 0 { return (spent, ran_out) }
-  }
-
-  (questions.size, none)
 }
 
 test "at every allowance, no hopeless question is paid for and no outlet is lost" (
@@ -898,45 +870,6 @@ data Rerun {
 
 type Reruns = List<Rerun> where it.size <= 4
 
-data Bought { edition: Edition, names: List<Text> }
-
-// What a run with a file should buy and take from the file, and the edition that it should end in.
-data Forecast { edition: Edition?, bought: List<Bought>, from_file: Int, is_complete: Bool }
-
-// `due` has, for each edition, the questions of a run with no file and no limit. `editions` has the
-// edition of each bought answer in turn, and the last is for all the rest.
-fn forecast(
-  file: [Bought],
-  due: Map<Edition, List<List<Text>>>,
-  editions: [Edition],
-  allowance: Int,
-) -> Forecast {
-  var edition = if allowance == 0 { file.last()?.edition } else { none }
-  var bought = List<Bought>(), from_file = 0, at = 0, must_buy = false
-  while due[edition else editions[0]].get(at) is some(names) {
-    at += 1
-    if not must_buy
-        and (file + bought).any(
-          kept => kept.edition == edition and Set.of(kept.names) == Set.of(names)
-        ) {
-      from_file += 1
-      continue
-    }
-
-    if bought.size == allowance {
-      return Forecast { edition, bought, from_file, is_complete: false }
-    }
-
-    today = editions[min(bought.size, editions.size - 1)]
-    must_buy = (edition else file.last()?.edition) is some(previous) and previous != today
-    bought.push(Bought { edition: today, names })
-    if edition is not none and edition != today { at = 0 }
-    edition = today
-  }
-
-  Forecast { edition, bought, from_file, is_complete: true }
-}
-
 test "over any runs, no more is bought than has to be, and each plan is as it is with no file" (
   sketches: Sketches,
   reruns: Reruns,
@@ -1247,18 +1180,6 @@ test "every line that repeats a clashing answer is named" {
     expect run.stdout.ends_with("is 21, but the file of answers has 20" + lines_to_check("1, 10"))
     expect read_file("kept") == full_file + first_answers(1)
   })
-}
-
-// Returns the outlets of each answer that clashes with the last one, by what the reason says.
-fn clashing(reason: Str, questions: [List<Text>]) -> List<List<Text>> {
-  latest = questions[questions.size - 1]
-  plan = latest[..latest.size - 1]
-  if reason.contains("cut the reach") { return [latest, plan] }
-
-  earlier = questions[..questions.size - 1].last_where(names => names.last() == latest.last())
-    else panic("the outlet was asked about before")
-  if reason.contains("as the plan grew") { return [latest, earlier] }
-  [latest, plan, earlier, earlier[..earlier.size - 1]]
 }
 
 data KeptLine is Json { edition: Text, outlets: List<Text>, people: Int }
