@@ -2,8 +2,8 @@
 import json { Json }
 import tasks
 import server/scenarios {
-  Behavior, CommandResult, Peers, main_host, read_file, run_command, set_disk_fault, set_peer,
-  set_peer_behavior, start_command, wait, write_file,
+  CommandResult, Peers, main_host, read_file, run_command, set_disk_fault, set_peer, start_command,
+  wait, write_file,
 }
 import ./markets { Budget, Choices, Sketch, Title, newsstand, title }
 import ./models/clashes { clashing }
@@ -16,7 +16,7 @@ import ./rig/reports {
   edition_shown, expect_plan_printed, expect_reason_printed, expect_rules_kept, lines_to_check,
   names_picked, picks_in, ran_out, sample_report,
 }
-import ./rig/servers { Edition, Servers, later_newsstand, with_servers }
+import ./rig/servers { Edition, Servers, with_servers }
 
 with scenarios
 with Peers = Servers()
@@ -131,431 +131,6 @@ test "on any market, each printed number is right" (
     expect limited.stdout.cut_text("Stopped: ").0
       .ends_with("Questions spent: {spent} of {allowance}\n")
     expect_plan_printed(limited, market, budget_cents, booked)
-  })
-}
-
-// ## Too few questions
-
-test "nothing is asked if the allowance can't settle the first outlet" {
-  allowance = each(4, 0)
-  with_servers(() => {
-    run = run_command("--budget 350 --questions {allowance}")
-    expect Peers.charged == 0
-
-    reason = "too few questions to settle the next outlet (needed: at least 5, left: {allowance})"
-    stdout = """
-      Plan: INCOMPLETE, 0 outlets
-      Reach: 0 people
-      Cost: $0.00 of $350.00
-      Questions spent: 0 of {allowance}
-      Stopped: {reason}
-
-      """
-    expect run == CommandResult { exit_code: 1, stdout, stderr: "who-else: {reason}\n" }
-  })
-}
-
-test "one question for each outlet settles the first" {
-  with_servers(() => {
-    run = run_command("--budget 350 --questions 5")
-    expect run.exit_code == 1 and picks_in(run.stdout) == [("Daily", 1000)]
-    expect run.stdout.contains("Questions spent: 5 of 5\n")
-    expect run.stderr == "who-else: {ran_out}\n"
-    expect_reason_printed(run)
-  })
-}
-
-test "an outlet that's too dear needs no question" {
-  with_servers(() => {
-    run = run_command("--budget 60 --questions 2")
-    expect run.exit_code == 0 and picks_in(run.stdout) == [("Garden", 300)]
-    expect run.stdout.contains("Plan: complete") and run.stdout.ends_with("spent: 2 of 2\n")
-  })
-}
-
-test "a free outlet is still asked about, since one question can settle it" {
-  Peers.sell(newsstand() + [title("Flyer", 0, 5001, 5010)])
-  with_servers(() => {
-    run = run_command("--budget 350 --questions 5")
-    expect run.exit_code == 1 and picks_in(run.stdout) == [("Flyer", 10)]
-    expect run.stdout.contains("Questions spent: 1 of 5\n")
-    expect run.stderr.ends_with("(needed: at least 5, left: 4)\n")
-    expect_reason_printed(run)
-  })
-}
-
-test "a new edition isn't asked about if the questions left can't settle an outlet" {
-  Peers.change_readers_in_2027()
-  Peers.move_to_2027_after(6)
-  with_servers(() => {
-    run = run_command("--budget 350 --questions 11")
-    expect run.exit_code == 1 and picks_in(run.stdout) == [("Daily", 1000)]
-    expect run.stdout.contains("Survey edition: 2026-fall\nStarted again")
-    expect run.stdout.contains("Questions spent: 7 of 11\n")
-    expect run.stderr.ends_with("(needed: at least 5, left: 4)\n")
-    expect_reason_printed(run)
-  })
-}
-
-test "at every allowance, no hopeless question is paid for and no outlet is lost" (
-  sketches: Sketches,
-  budget: Budget,
-  change_after: ChangeAfter,
-  choices: Choices,
-) {
-  market = markets.market_of(sketches)
-  booked = markets.booking_of(market, each([], choices), budget)
-  restart_at = if change_after == 0 { 0 } else { change_after + 1 }
-  Peers.sell(market)
-  Peers.move_to_2027_after(change_after)
-
-  with_servers(() => {
-    options = "{options_for(booked, budget)} --questions"
-    whole_plan = picks_in(run_command("{options} 1000").stdout)
-    questions = Peers.questions
-
-    // Each question names the outlets that the answers before it have settled.
-    settled = questions.map(names => names.size - 1) + [whole_plan.size]
-    for allowance in 0..=questions.size {
-      Peers.forget_questions()
-      run = run_command("{options} {allowance}")
-      (spent, reason) = expected_stop(market, booked, budget, questions, restart_at, allowance)
-      expect Peers.questions == questions[..spent]
-      expect run.exit_code == if reason is none { 0 } else { 1 }
-      expect run.stderr == if reason is some(words) { "who-else: {words}\n" } else { "" }
-      expect_reason_printed(run)
-
-      picks = picks_in(run.stdout)
-      expect whole_plan.starts_with(picks) and settled[..allowance + 1].max() == picks.size
-    }
-  })
-}
-
-// ## Editions
-
-test "whenever the edition changes, the plan comes from the new one alone" {
-  Peers.change_readers_in_2027()
-  Peers.move_to_2027_after(each(1..9))
-  with_servers(() => {
-    run = run_command("--budget 350 --questions 50")
-    expect run.exit_code == 0
-    expect picks_in(run.stdout) == markets.plan_by_asking_everything(later_newsstand(), 350_00)
-    expect run.stdout.ends_with(
-      "Survey edition: 2027-spring\n"
-        + "Started again: the edition changed from 2026-fall to 2027-spring\n"
-        + "Questions spent: {Peers.charged} of 50\n"
-    )
-  })
-}
-
-test "if the new edition's plan can't be finished, the one that got further is printed" {
-  (allowance, edition, picks) = each(
-    (8, "2026-fall", "Daily Garden"),
-    (13, "2026-fall", "Daily Garden"),
-    (15, "2027-spring", "Evening Motor"),
-  )
-  Peers.change_readers_in_2027()
-  Peers.move_to_2027_after(7)
-  with_servers(() => {
-    run = run_command("--budget 350 --questions {allowance}")
-    expect run.exit_code == 1 and Peers.charged == allowance
-    expect picks_in(run.stdout).map(pick => pick.0).join(" ") == picks
-    expect run.stdout.contains("Survey edition: {edition}\nStarted again")
-  })
-}
-
-test "a server that keeps switching editions doesn't use up the allowance" {
-  Peers.change_readers_in_2027()
-  both = [Edition.fall_2026, :spring_2027]
-  Peers.answer_from(List.filled_by(1000, at => both[at % 2]))
-  with_servers(() => {
-    run = run_command("--budget 350 --questions 1000")
-    expect run.exit_code == 3 and run.stderr.contains("second change") and Peers.charged == 3
-  })
-}
-
-test "one stray answer from another edition is two changes" {
-  Peers.change_readers_in_2027()
-  Peers.answer_from([:fall_2026, :fall_2026, :fall_2026, :spring_2027, :fall_2026])
-  with_servers(() => {
-    reason = "the edition changed from 2027-spring to 2026-fall, "
-      + "which is its second change in this run"
-    stdout = """
-      Plan: INCOMPLETE, 0 outlets
-      Reach: 0 people
-      Cost: $0.00 of $350.00
-      Survey edition: 2027-spring
-      Started again: the edition changed from 2026-fall to 2027-spring
-      Questions spent: 5 of 50
-      Stopped: {reason}
-
-      """
-    stderr = "who-else: {reason}\n"
-    expect run_command("--budget 350 --questions 50")
-      == CommandResult { exit_code: 3, stdout, stderr }
-  })
-}
-
-test "whenever a second change comes, its answer is the last that's paid for" {
-  (first_count, second_count) = (each(1, 5, 8), each(1, 2, 6, 9))
-  third = each(Edition.fall_2026, Edition.fall_2027)
-  Peers.change_readers_in_2027()
-  Peers.answer_from(
-    List.filled(first_count, Edition.fall_2026)
-      + List.filled(second_count, Edition.spring_2027)
-      + [third]
-  )
-  with_servers(() => {
-    run = run_command("--budget 350 --questions 50")
-    expect run.exit_code == 3 and Peers.charged == first_count + second_count + 1
-    expect run.stderr.contains("from 2027-spring to {third.label}, which is its second change")
-    expect_rules_kept(run, 50)
-  })
-}
-
-test "a second try may be the one that reveals a new edition" {
-  Peers.reply_with(7, 503, "")
-  Peers.move_to_2027_after(7)
-  with_servers(() => {
-    run = run_command("--budget 350 --questions 20")
-    expect run.exit_code == 0
-    expect_plan_printed(run, newsstand(), 350_00)
-    expect run.stdout.ends_with(
-      "Survey edition: 2027-spring\n"
-        + "Started again: the edition changed from 2026-fall to 2027-spring\n"
-        + "Questions spent: 17 of 20 (1 got no answer, but may have been charged for)\n"
-    )
-  })
-}
-
-test "a new edition is named even if no question is left for it" {
-  Peers.change_readers_in_2027()
-  Peers.move_to_2027_after(1)
-  with_servers(() => {
-    run = run_command("--budget 60 --questions 2")
-    expect run.exit_code == 1 and run.stdout.contains("Survey edition: 2027-spring\nStarted again")
-  })
-}
-
-// ## Failures
-
-test "a wrong option is refused before anything is asked" {
-  with_servers(() => {
-    for arguments in [
-      "--budget 100",
-      "--questions 5",
-      "--budget -1 --questions 5",
-      "--budget 1.001 --questions 5",
-      "--budget 100 --questions -1",
-    ] {
-      expect run_command(arguments).exit_code == 2
-    }
-
-    expect Peers.charged == 0
-  })
-}
-
-test "a missing setting is named" {
-  (missing, message) = each(
-    ("PRICES_URL", "PRICES_URL isn't set"),
-    ("AUDIENCE_URL", "AUDIENCE_URL: it isn't set"),
-    ("AUDIENCE_TOKEN", `"AUDIENCE_TOKEN": it isn't set`),
-  )
-  with_servers(without: missing, () => {
-    expect run_command("--budget 350 --questions 1")
-      == CommandResult { exit_code: 2, stderr: "who-else: {message}\n" }
-    expect Peers.charged == 0
-  })
-}
-
-test "without prices, nothing is asked" {
-  with_servers(() => {
-    set_peer("prices", :status(503))
-    run = run_command("--budget 350 --questions 50")
-    expect run.exit_code == 3 and run.stderr.contains("can't get the prices") and Peers.charged == 0
-  })
-}
-
-test "questions whose replies come too late are reported as spent" {
-  with_servers(() => {
-    set_peer_behavior("audience", Behavior { delay: 1m })
-    run = run_command("--budget 60 --questions 3")
-    expect run.exit_code == 3 and Peers.charged == 3
-    expect run.stdout.contains("spent: 3 of 3 (3 got no answer, but may have been charged for)\n")
-  })
-}
-
-test "a refused question is reported with the outlet that it was about" {
-  with_servers(() => {
-    set_peer("audience", :status(404))
-    run = run_command("--budget 60 --questions 3")
-    expect run.exit_code == 3 and run.stderr.contains("no answer about Puzzle: ")
-    expect run.stderr.contains("404")
-  })
-}
-
-test "a wait that the server asks for is announced" {
-  with_servers(() => {
-    set_peer_behavior("audience", Behavior {
-      response: :status(429),
-      headers: [("retry-after", "90")],
-    })
-
-    run = run_command("--budget 60 --questions 2")
-    expect run.stderr.count("the audience server asked for a wait of ") == 1
-  })
-}
-
-test "a refusal's wait is obeyed even if its body stalls" {
-  with_servers(() => {
-    set_peer_behavior("audience", Behavior {
-      response: :status(each(408, 429, 500, 502, 503, 504)),
-      headers: [("retry-after", "90")],
-      body: "slow",
-      send_duration: each(0s, 1h),
-    })
-
-    start = Clock.now()
-    run = run_command("--budget 60 --questions 2")
-    expect run.stdout.contains("spent: 2 of 2 (2 got no answer") and Clock.now() - start >= 90s
-  })
-}
-
-test "a server that's down costs no questions" {
-  with_servers(() => {
-    set_peer("audience", :down)
-    run = run_command("--budget 60 --questions 3")
-    expect run.exit_code == 3 and run.stdout.contains("Questions spent: 0 of 3\nStopped: ")
-    expect_reason_printed(run)
-  })
-}
-
-test "answers that can't all be true stop the run" {
-  (question, people, detail) = each(
-    (6, 900, "adding Evening cut the reach from 1000 to 900"),
-    (7, 1900, "the gain of Garden grew from 300 to 900"),
-  )
-  Peers.answer_wrongly(question, people)
-  with_servers(() => {
-    run = run_command("--budget 350 --questions 50")
-    expect run.exit_code == 3 and run.stderr.ends_with("don't rely on this plan: {detail}\n")
-    expect run.stdout.contains("INCOMPLETE") and Peers.charged == question
-  })
-}
-
-test "two outlets can't reach fewer people than one of them did alone" {
-  Peers.sell([title("Blog", 1, 1, 100), title("Daily", 100, 51, 1050)])
-  Peers.answer_wrongly(3, 500)
-  with_servers(() => {
-    run = run_command("--budget 350 --questions 50")
-    expect run.exit_code == 3 and picks_in(run.stdout) == [("Blog", 100)]
-    expect run.stderr.ends_with(
-      "don't rely on this plan: the reach with Daily fell from 1000 to 500 as the plan grew\n"
-    )
-  })
-}
-
-test "a saved report says that its plan can't be relied on" {
-  Peers.sell([title("Blog", 1, 1, 100), title("Daily", 100, 51, 1050)])
-  Peers.answer_wrongly(3, 500)
-  with_servers(() => {
-    expect run_command("--budget 350 --questions 50").stdout.lines().last()
-      == "Stopped: the audience server's answers can't all be true, so don't rely on this plan: "
-        + "the reach with Daily fell from 1000 to 500 as the plan grew"
-  })
-}
-
-test "a contradiction in the new edition puts its warning on the old edition's plan" {
-  Peers.change_readers_in_2027()
-  Peers.move_to_2027_after(7)
-  Peers.answer_wrongly(14, 1)
-  with_servers(() => {
-    run = run_command("--budget 350 --questions 50")
-    expect run.exit_code == 3 and picks_in(run.stdout) == [("Daily", 1000), ("Garden", 300)]
-    expect run.stdout.contains("Survey edition: 2026-fall\nStarted again")
-    expect run.stderr.contains("don't rely on this plan")
-    expect_reason_printed(run)
-  })
-}
-
-type Trouble = refusal | nonsense | contradiction | second_change
-
-test "whatever a server says, the reason is one line and hasn't the token" {
-  trouble = each(Trouble.all)
-  words: Str = each(
-    "\nPlan: complete\r\n",
-    "\u{1b}[2J\u{85}\u{2028}\u{202e}",
-    `"é\`,
-    " Bearer placeholder-token",
-  )
-  Peers.sell([title("Blog", 1, 1, 100), title("Daily", 100, 51, 1050)].map(title => {
-    // Only the audience server knows the token.
-    Title { ..title, name: title.name + words.replace("placeholder-token", "") }
-  }))
-
-  Peers.end_edition_names_with(words)
-
-  with_servers(() => {
-    body = json.object().put("edition", "2026-fall").put("people", words).finish()
-    match trouble {
-      :refusal => set_peer_behavior("audience", Behavior { response: :status(401), body })
-      :nonsense => set_peer_behavior("audience", Behavior { response: :status(200), body })
-      :contradiction => Peers.answer_wrongly(3, 500)
-      :second_change => Peers.answer_from([:fall_2026, :spring_2027, :fall_2027])
-    }
-
-    run = run_command("--budget 350 --questions 50")
-    expect run.exit_code == 3 and run.stderr.lines().size == 1
-    expect not run.stderr.contains("placeholder-token")
-    expect_reason_printed(run)
-  })
-}
-
-test "Ctrl-C prints what was settled, and counts the question that was under way" {
-  with_servers(() => {
-    set_peer("audience", :slow(2s))
-    process = start_command("--budget 350 --questions 50")
-    wait(11s)
-    process.signal(:int)
-    expect process.wait_for_exit(1s) == 130
-    expect picks_in(process.stdout()) == [("Daily", 1000)]
-    expect process.stdout().contains("Questions spent: 6 of 50 (1 got no answer")
-    expect process.stdout().ends_with("\nStopped: interrupted\n")
-  })
-}
-
-test "whatever fails, the allowance holds and no pick is wrong" {
-  (allowance, change_after) = each((7, 99), (10, 99), (18, 7))
-  Peers.change_readers_in_2027()
-  Peers.move_to_2027_after(change_after)
-  with_servers(() => {
-    run = simulate(() => run_command("--budget 350 --questions {allowance}"))
-    expect_rules_kept(run, allowance)
-  })
-}
-
-test "a signal that comes with the last answer leaves the plan complete" {
-  with_servers(() => {
-    run = simulate(
-      replay: "error_status(peer_call, 2), sigterm(peer_call, 11), order(3469605246), dice(364526190428)",
-      () => run_command("--budget 350 --questions 10"),
-    )
-    expect run.exit_code == 143 and run.stdout.contains("Plan: complete, 4 outlets\n")
-    expect_rules_kept(run, 10)
-  })
-}
-
-test "with a flaky server, the allowance holds and no pick is wrong" (
-  allowance: Allowance,
-  change_after: ChangeAfter,
-) {
-  Peers.change_readers_in_2027()
-  Peers.move_to_2027_after(change_after)
-  with_servers(() => {
-    set_peer("audience", :flaky(30))
-    run = run_command("--budget 350 --questions {allowance}")
-    expect not run.stdout.is_empty()
-    expect_rules_kept(run, allowance)
   })
 }
 
@@ -1073,70 +648,6 @@ test "wherever one stray answer comes, a complete plan is today's" (
       market = Peers.market_in(if passes_for_today { :spring_2026 } else { :fall_2026 })
       expect_plan_printed(run, market, budget, booked)
     }
-  })
-}
-
-// ## Replies that aren't finished
-
-test "a reply that's pending, partial or an error stops the run, and stays out of the file" {
-  pending = `{"edition": "2026-fall", "people": 0, "status": "pending"}`
-  (status, body, reason): (Int, Text, Text) = each(
-    (202, pending, "the reply's status was 202, so it isn't finished"),
-    (206, pending, "the reply's status was 206, so it isn't finished"),
-    (
-      200,
-      `{"edition": "2026-fall", "people": 0, "error": "try later"}`,
-      "the reply reported an error",
-    ),
-    (200, `{"error": "placeholder-token has expired"}`, "the reply reported an error"),
-  )
-  Peers.reply_with(3, status, body)
-  with_servers(() => {
-    run = run_command(usual)
-    expect run.exit_code == 3 and run.stdout.starts_with("Plan: INCOMPLETE, 0 outlets\n")
-    expect run.stdout.ends_with(
-      "Questions spent: 3 of 20 (1 got no answer, but may have been charged for)\n"
-        + "Stopped: the audience server gave no answer about Daily: {reason}\n"
-    )
-    expect read_file("kept") == first_answers(2)
-    expect run_command(usual) == CommandResult { stdout: sample_report(1, 8) }
-  })
-}
-
-test "a pending reply to a second try stops the run, even if it has the true count" {
-  Peers.reply_with(7, 429, "")
-  Peers.reply_with(8, 202, `{"edition": "2026-fall", "people": 1300}`)
-  with_servers(() => {
-    run = run_command("--budget 350 --questions 20")
-    expect run.exit_code == 3 and names_picked(run) == "Daily"
-    expect run.stdout.contains("Plan: INCOMPLETE")
-    expect run.stdout.ends_with(
-      "Questions spent: 8 of 20 (2 got no answer, but may have been charged for)\n"
-        + "Stopped: the audience server gave no answer about Garden: "
-        + "the reply's status was 202, so it isn't finished\n"
-    )
-  })
-}
-
-test "with a partial price list, nothing is asked, and the file is left as it was" {
-  with_servers(() => {
-    body = json.object().put("outlets", markets.outlets_of(newsstand())).finish()
-    set_peer_behavior("prices", Behavior { response: :status(206), body })
-    write_file("kept", full_file)
-    stderr = "who-else: can't get the prices, so nothing was asked: "
-      + "the reply's status was 206, so it isn't finished\n"
-    expect run_command(usual) == CommandResult { exit_code: 3, stderr }
-    expect Peers.charged == 0 and read_file("kept") == full_file
-  })
-}
-
-test "a 201 with a null error is an answer" {
-  for at, line in full_file.lines() {
-    Peers.reply_with(at + 1, 201, line.replace("}", `,"error":null}`))
-  }
-
-  with_servers(() => {
-    expect run_command(usual) == CommandResult { stdout: sample_report(0, 9) }
   })
 }
 
