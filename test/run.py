@@ -15,9 +15,11 @@ from fractions import Fraction
 
 import servers
 
+PROGRAM = os.path.abspath(os.environ["PROGRAM"])
+
 
 def plan(market, budget, questions, stdout=subprocess.PIPE, answers=None, booked=(), launcher=(), **faults):
-    command = [*launcher, os.environ["PROGRAM"], "--budget", str(budget), "--questions", str(questions)]
+    command = [*launcher, PROGRAM, "--budget", str(budget), "--questions", str(questions)]
     if answers:
         command += ["--answers", str(answers)]
     for name in booked:
@@ -53,12 +55,18 @@ def plan_by_asking_everything(market, budget, booked=()):
         budget -= price
 
 
+def expect_sample_plan(result, charged, spent, allowance, unanswered=0):
+    """Expects the sample market's complete plan for $350, and that the server agrees on what was spent."""
+    assert (result.returncode, charged) == (0, spent), (result, charged)
+    assert picks_in(result.stdout) == plan_by_asking_everything(servers.SAMPLE, 350)[0], result
+    note = f" ({unanswered} got no answer, but may have been charged for)" if unanswered else ""
+    assert result.stdout.endswith(f"Questions spent: {spent} of {allowance}{note}\n"), result
+
+
 def test_a_dropped_connection_is_counted():
     # An HTTP client may quietly repeat a request when a connection that it reused is closed.
     result, charged = plan(servers.SAMPLE, 350, 11, hang_up_on=[2, 7])
-    assert (result.returncode, charged) == (0, 11), (result, charged)
-    assert "Questions spent: 11 of 11 (2 got no answer" in result.stdout, result
-    assert picks_in(result.stdout) == plan_by_asking_everything(servers.SAMPLE, 350)[0], result
+    expect_sample_plan(result, charged, spent=11, allowance=11, unanswered=2)
 
     result, charged = plan(servers.SAMPLE, 60, 2, hang_up_on=[2])
     assert (result.returncode, charged) == (3, 2), (result, charged)
@@ -74,9 +82,7 @@ def test_a_lost_reply_is_asked_for_again_before_the_run_gives_up():
 
 def test_a_reply_that_breaks_off_is_counted_and_not_used():
     result, charged = plan(servers.SAMPLE, 350, 11, cut_short_on=[2, 7])
-    assert (result.returncode, charged) == (0, 11), (result, charged)
-    assert "Questions spent: 11 of 11 (2 got no answer" in result.stdout, result
-    assert picks_in(result.stdout) == plan_by_asking_everything(servers.SAMPLE, 350)[0], result
+    expect_sample_plan(result, charged, spent=11, allowance=11, unanswered=2)
 
 
 def test_broken_json_with_no_stated_length_stops_the_run():
@@ -87,9 +93,7 @@ def test_broken_json_with_no_stated_length_stops_the_run():
 
 def test_https_with_no_stated_length_and_no_close_notify():
     result, charged = plan(servers.SAMPLE, 350, 20, https=True, states_length=False)
-    assert (result.returncode, charged) == (0, 9), (result, charged)
-    assert result.stdout.endswith("Questions spent: 9 of 20\n"), result
-    assert picks_in(result.stdout) == plan_by_asking_everything(servers.SAMPLE, 350)[0], result
+    expect_sample_plan(result, charged, spent=9, allowance=20)
 
     result, charged = plan(servers.SAMPLE, 350, 20, https=True, states_length=False, cut_short_on=range(1, 21))
     assert (result.returncode, charged) == (3, 1), (result, charged)
@@ -134,9 +138,8 @@ def expect_each_wait(refusals, seconds):
         reply, times = b"HTTP/1.1 %d Busy\r\nRetry-After: %d\r\n%s" % (status, seconds, rest), []
         faults = {"https": https, "raw_replies": {7: reply}, "close": close}
         result, charged = plan(servers.SAMPLE, 350, 20, before_reply=lambda _: times.append(time.monotonic()), **faults)
-        assert (result.returncode, charged) == (0, 10) and times[7] - times[6] >= seconds, (refusal, times, result)
-        assert "Questions spent: 10 of 20 (1 got no answer" in result.stdout, result
-        assert picks_in(result.stdout) == plan_by_asking_everything(servers.SAMPLE, 350)[0], result
+        assert charged > 7 and times[7] - times[6] >= seconds, (refusal, times, result)
+        expect_sample_plan(result, charged, spent=10, allowance=20, unanswered=1)
 
     servers.certificate()  # The runs share one.
     with concurrent.futures.ThreadPoolExecutor(30) as pool:
@@ -224,7 +227,8 @@ def test_a_booked_name_matches_exactly():
         assert (result.returncode, result.stdout, charged) == (2, "", 0) and other in result.stderr, result
 
 
-def test_a_file_is_locked_until_its_run_is_killed(folder):
+def test_a_file_is_locked_until_its_run_is_killed():
+    folder = pathlib.Path.cwd()
     file, pid_file, second = folder / "killed", folder / "pid", []
 
     def interfere(question):
@@ -244,7 +248,8 @@ def test_a_file_is_locked_until_its_run_is_killed(folder):
     assert len([json.loads(line) for line in file.read_text().splitlines()]) == 10
 
 
-def test_what_is_no_file_is_refused(folder):
+def test_what_is_no_file_is_refused():
+    folder = pathlib.Path.cwd()
     os.mkfifo(folder / "pipe")
     for path in [folder / "nowhere" / "answers", folder, folder / "pipe", "/dev/null"]:
         result, charged = plan(servers.SAMPLE, 350, 20, answers=path)
@@ -252,7 +257,8 @@ def test_what_is_no_file_is_refused(folder):
     assert not (folder / "nowhere").exists()
 
 
-def test_a_write_that_stops_partway_leaves_whole_lines(folder):
+def test_a_write_that_stops_partway_leaves_whole_lines():
+    folder = pathlib.Path.cwd()
     # The limit is one block of 512 bytes, which the ninth line would pass.
     file, launcher = folder / "limited", ["sh", "-c", 'ulimit -f 1; exec "$@"', "sh"]
     result, charged = plan(servers.SAMPLE, 350, 20, answers=file, launcher=launcher)
@@ -261,7 +267,8 @@ def test_a_write_that_stops_partway_leaves_whole_lines(folder):
     assert file.read_text().count("\n") == 8 and file.read_text().endswith("}\n")
 
 
-def test_a_large_file(folder):
+def test_a_large_file():
+    folder = pathlib.Path.cwd()
     file, rng, names = folder / "large", random.Random(1), [f"outlet-{number}" for number in range(5000)]
     with open(file, "w") as out:
         for number in range(100_000):
@@ -276,21 +283,14 @@ def test_a_large_file(folder):
     print(f"a run with a file of 100,000 answers took {seconds:.1f} s")
 
 
-test_a_dropped_connection_is_counted()
-test_a_lost_reply_is_asked_for_again_before_the_run_gives_up()
-test_a_reply_that_breaks_off_is_counted_and_not_used()
-test_broken_json_with_no_stated_length_stops_the_run()
-test_https_with_no_stated_length_and_no_close_notify()
-test_only_a_finished_answer_is_used_and_it_is_paid_for_once_however_its_connection_closes()
-test_retry_after_is_obeyed_if_the_body_breaks_off()
-test_any_refusal_that_is_tried_again_gets_its_wait_however_its_body_ends()
-test_a_reply_that_is_too_large_stops_the_run()
-test_lost_output_still_tells_the_questions_spent()
-test_a_large_market()
-test_many_booked_outlets()
-test_a_booked_name_matches_exactly()
-with tempfile.TemporaryDirectory() as temporary:
-    test_a_file_is_locked_until_its_run_is_killed(pathlib.Path(temporary))
-    test_what_is_no_file_is_refused(pathlib.Path(temporary))
-    test_a_write_that_stops_partway_leaves_whole_lines(pathlib.Path(temporary))
-    test_a_large_file(pathlib.Path(temporary))
+def main():
+    """Runs each function above whose name begins with test_, in an empty folder of its own."""
+    tests = [value for name, value in globals().items() if name.startswith("test_")]
+    for test in tests:
+        with tempfile.TemporaryDirectory() as folder:
+            os.chdir(folder)
+            test()
+    print(f"{len(tests)} tests passed")
+
+
+main()
