@@ -14,17 +14,18 @@ import time
 from fractions import Fraction
 
 import servers
+from servers import cut_short, cut_short_with_no_length, hang_up, preceded_by, raw, whole, with_no_length
 
 PROGRAM = os.path.abspath(os.environ["PROGRAM"])
 
 
-def plan(market, budget, questions, stdout=subprocess.PIPE, answers=None, booked=(), launcher=(), **faults):
+def plan(market, budget, questions, stdout=subprocess.PIPE, answers=None, booked=(), launcher=(), **serving):
     command = [*launcher, PROGRAM, "--budget", str(budget), "--questions", str(questions)]
     if answers:
         command += ["--answers", str(answers)]
     for name in booked:
         command += ["--booked", name]
-    return servers.run(command, market, stdout=stdout, stderr=subprocess.PIPE, timeout=120, **faults)
+    return servers.run(command, market, stdout=stdout, stderr=subprocess.PIPE, timeout=120, **serving)
 
 
 def picks_in(report):
@@ -65,15 +66,15 @@ def expect_sample_plan(result, charged, spent, allowance, unanswered=0):
 
 def test_a_dropped_connection_is_counted():
     # An HTTP client may quietly repeat a request when a connection that it reused is closed.
-    result, charged = plan(servers.SAMPLE, 350, 11, hang_up_on=[2, 7])
+    result, charged = plan(servers.SAMPLE, 350, 11, replies={2: hang_up, 7: hang_up})
     expect_sample_plan(result, charged, spent=11, allowance=11, unanswered=2)
 
-    result, charged = plan(servers.SAMPLE, 60, 2, hang_up_on=[2])
+    result, charged = plan(servers.SAMPLE, 60, 2, replies={2: hang_up})
     assert (result.returncode, charged) == (3, 2), (result, charged)
 
 
 def test_a_lost_reply_is_asked_for_again_before_the_run_gives_up():
-    result, charged = plan(servers.SAMPLE, 350, 5, hang_up_on=[1])
+    result, charged = plan(servers.SAMPLE, 350, 5, replies={1: hang_up})
     assert (result.returncode, charged) == (1, 2), (result, charged)
     assert result.stdout.startswith("Plan: INCOMPLETE, 0 outlets\n"), result
     assert "Questions spent: 2 of 5 (1 got no answer" in result.stdout, result
@@ -81,21 +82,22 @@ def test_a_lost_reply_is_asked_for_again_before_the_run_gives_up():
 
 
 def test_a_reply_that_breaks_off_is_counted_and_not_used():
-    result, charged = plan(servers.SAMPLE, 350, 11, cut_short_on=[2, 7])
+    result, charged = plan(servers.SAMPLE, 350, 11, replies={2: cut_short, 7: cut_short})
     expect_sample_plan(result, charged, spent=11, allowance=11, unanswered=2)
 
 
 def test_broken_json_with_no_stated_length_stops_the_run():
-    result, charged = plan(servers.SAMPLE, 350, 11, cut_short_on=[6], states_length=False)
+    result, charged = plan(servers.SAMPLE, 350, 11, replies={6: cut_short_with_no_length}, otherwise=with_no_length)
     assert (result.returncode, charged) == (3, 6), (result, charged)
     assert picks_in(result.stdout) == [("Daily", 1000)], result
 
 
 def test_https_with_no_stated_length_and_no_close_notify():
-    result, charged = plan(servers.SAMPLE, 350, 20, https=True, states_length=False)
+    result, charged = plan(servers.SAMPLE, 350, 20, https=True, otherwise=with_no_length)
     expect_sample_plan(result, charged, spent=9, allowance=20)
 
-    result, charged = plan(servers.SAMPLE, 350, 20, https=True, states_length=False, cut_short_on=range(1, 21))
+    broken = dict.fromkeys(range(1, 21), cut_short_with_no_length)
+    result, charged = plan(servers.SAMPLE, 350, 20, https=True, replies=broken, otherwise=with_no_length)
     assert (result.returncode, charged) == (3, 1), (result, charged)
     assert result.stdout.startswith("Plan: INCOMPLETE, 0 outlets\n"), result
     assert "Questions spent: 1 of 20 (1 got no answer" in result.stdout, result
@@ -120,12 +122,12 @@ def test_only_a_finished_answer_is_used_and_it_is_paid_for_once_however_its_conn
         b"Transfer-Encoding: chunked\r\n\r\n%x\r\n%s\r\n0\r\n\r\n" % (len(body), body),
     ]
     for (https, close), framing in itertools.product(CLOSES, framings):
-        whole = b"HTTP/1.1 200 OK\r\nConnection: close\r\n" + framing
+        full = b"HTTP/1.1 200 OK\r\nConnection: close\r\n" + framing
 
         # Without its last five bytes, a reply has broken JSON, or lacks just the chunk that ends it.
         is_seen_to_break = not framing.startswith(b"\r\n") or close == servers.reset
-        for reply, expected in [(whole, (0, 9)), (whole[:-5], (0, 10) if is_seen_to_break else (3, 7))]:
-            result, charged = plan(servers.SAMPLE, 350, 20, https=https, raw_replies={7: reply}, close=close)
+        for reply, expected in [(full, (0, 9)), (full[:-5], (0, 10) if is_seen_to_break else (3, 7))]:
+            result, charged = plan(servers.SAMPLE, 350, 20, https=https, replies={7: raw(reply, close)})
             assert (result.returncode, charged) == expected, (https, close.__name__, reply, charged, result)
             assert f"Reach: {'1,650' if result.returncode == 0 else '1,000'} people" in result.stdout, result
 
@@ -136,9 +138,13 @@ def expect_each_wait(refusals, seconds):
     def expect_wait(refusal):
         status, rest, https, close = refusal
         reply, times = b"HTTP/1.1 %d Busy\r\nRetry-After: %d\r\n%s" % (status, seconds, rest), []
-        faults = {"https": https, "raw_replies": {7: reply}, "close": close}
-        result, charged = plan(servers.SAMPLE, 350, 20, before_reply=lambda _: times.append(time.monotonic()), **faults)
-        assert charged > 7 and times[7] - times[6] >= seconds, (refusal, times, result)
+
+        def note_time():
+            times.append(time.monotonic())
+
+        replies = {7: preceded_by(note_time, raw(reply, close)), 8: preceded_by(note_time, whole)}
+        result, charged = plan(servers.SAMPLE, 350, 20, https=https, replies=replies)
+        assert len(times) == 2 and times[1] - times[0] >= seconds, (refusal, times, result)
         expect_sample_plan(result, charged, spent=10, allowance=20, unanswered=1)
 
     servers.certificate()  # The runs share one.
@@ -170,7 +176,7 @@ def test_a_reply_that_is_too_large_stops_the_run():
     body = b'{"edition": "2026-fall", "people": 20}'.ljust(17_000_000)
     for status, header in itertools.product([200, 404], [b"", b"Content-Length: %d\r\n" % len(body)]):
         reply = b"HTTP/1.1 %d Large\r\n%s\r\n%s" % (status, header, body)
-        result, charged = plan(servers.SAMPLE, 350, 20, raw_replies={1: reply})
+        result, charged = plan(servers.SAMPLE, 350, 20, replies={1: raw(reply)})
         assert (result.returncode, charged) == (3, 1), (status, header, result)
 
 
@@ -231,13 +237,12 @@ def test_a_file_is_locked_until_its_run_is_killed():
     folder = pathlib.Path.cwd()
     file, pid_file, second = folder / "killed", folder / "pid", []
 
-    def interfere(question):
-        if question == 6:
-            second.extend(plan(servers.SAMPLE, 350, 20, answers=file))
-            os.kill(int(pid_file.read_text()), signal.SIGKILL)
+    def interfere():
+        second.extend(plan(servers.SAMPLE, 350, 20, answers=file))
+        os.kill(int(pid_file.read_text()), signal.SIGKILL)
 
     launcher = ["sh", "-c", 'echo $$ > "$0"; exec "$@"', pid_file]
-    first, _ = plan(servers.SAMPLE, 350, 20, answers=file, launcher=launcher, before_reply=interfere, hang_up_on=[6])
+    first, _ = plan(servers.SAMPLE, 350, 20, answers=file, launcher=launcher, replies={6: preceded_by(interfere, hang_up)})
     assert (second[0].returncode, second[0].stdout, second[1]) == (2, "", 0), second
     assert f"{file}: another run is using it" in second[0].stderr, second
     assert first.returncode == -signal.SIGKILL and file.read_text().count("\n") == 5, first

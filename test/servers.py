@@ -58,25 +58,58 @@ def reset(connection):
     os.close(connection.detach())
 
 
-def run(
-    command,
-    market,
-    hang_up_on=(),
-    cut_short_on=(),
-    states_length=True,
-    before_reply=None,
-    https=False,
-    raw_replies={},
-    close=close_plainly,
-    **options,
-):
+# A reply is a function that's given the connection and the true JSON, and sends what it likes. It
+# returns one of the three ways above to close the connection, or None to keep it open.
+def send_ok(connection, headers, body):
+    connection.sendall(b"HTTP/1.1 200 OK\r\n%s\r\n" % headers)
+    connection.sendall(body)
+
+
+def whole(connection, body):
+    send_ok(connection, b"Content-Length: %d\r\n" % len(body), body)
+
+
+def cut_short(connection, body):
+    send_ok(connection, b"Content-Length: %d\r\n" % len(body), body[:-2])
+    return close_plainly
+
+
+def with_no_length(connection, body):
+    send_ok(connection, b"", body)
+    return close_plainly
+
+
+def cut_short_with_no_length(connection, body):
+    return with_no_length(connection, body[:-2])
+
+
+def hang_up(_connection, _body):
+    return close_plainly
+
+
+def raw(data, close=close_plainly):
+    """Returns a reply that's just these bytes."""
+
+    def reply(connection, _body):
+        connection.sendall(data)
+        return close
+
+    return reply
+
+
+def preceded_by(action, reply):
+    def act_and_reply(connection, body):
+        action()
+        return reply(connection, body)
+
+    return act_and_reply
+
+
+def run(command, market, replies={}, otherwise=whole, https=False, **options):
     """Runs the command against the market, and returns its result and the questions charged for.
 
-    The questions whose numbers are in `hang_up_on` are charged for, but get no reply. Those in
-    `cut_short_on` get a 200 whose body breaks off. Without `states_length`, a reply ends when its
-    connection closes, which with `https` is without TLS's close_notify. `before_reply` is called
-    with each question's number. A question whose number is in `raw_replies` gets those bytes, and
-    then `close` is called with its connection.
+    `replies` has the reply to some questions, by their numbers from 1. The rest, and the request for
+    the prices, get `otherwise`. Any other options are for `subprocess.run`.
     """
     charged = 0
 
@@ -85,37 +118,25 @@ def run(
         disable_nagle_algorithm = True
 
         def do_GET(self):
-            self.reply({"outlets": [{"name": name, "price": price} for name, (price, _) in market.items()]})
+            outlets = [{"name": name, "price": price} for name, (price, _) in market.items()]
+            self.respond(otherwise, {"outlets": outlets})
 
         def do_POST(self):
             nonlocal charged
             question = json.loads(self.rfile.read(int(self.headers["Content-Length"])))
             charged += 1
-            if before_reply:
-                before_reply(charged)
-            if charged in hang_up_on:
-                self.close_connection = True
-                return
-            if charged in raw_replies:
-                self.close_connection = True
-                with contextlib.suppress(OSError):  # The program may close first.
-                    self.wfile.write(raw_replies[charged])
-                    close(self.connection)
-                return
-
             audience = 0
             for name in question["outlets"]:
                 audience |= market[name][1]
-            self.reply({"edition": "2026-fall", "people": headcount(audience)}, charged in cut_short_on)
+            self.respond(replies.get(charged, otherwise), {"edition": "2026-fall", "people": headcount(audience)})
 
-        def reply(self, value, cut_short=False):
-            body = json.dumps(value).encode()
-            self.send_response(200)
-            if states_length:
-                self.send_header("Content-Length", str(len(body)))
-            self.end_headers()
-            self.wfile.write(body[:-2] if cut_short else body)
-            self.close_connection = cut_short or not states_length
+        def respond(self, reply, value):
+            self.close_connection = True
+            with contextlib.suppress(OSError):  # The program may close first.
+                if close := reply(self.connection, json.dumps(value).encode()):
+                    close(self.connection)
+                else:
+                    self.close_connection = False
 
         def log_message(self, *_):
             pass
