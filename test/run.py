@@ -14,7 +14,7 @@ import time
 from fractions import Fraction
 
 import servers
-from servers import cut_short, cut_short_with_no_length, hang_up, preceded_by, raw, whole, with_no_length
+from servers import byte_by_byte, cut_short, cut_short_with_no_length, hang_up, preceded_by, raw, whole, with_no_length
 
 PROGRAM = os.path.abspath(os.environ["PROGRAM"])
 
@@ -84,6 +84,11 @@ def test_a_lost_reply_is_asked_for_again_before_the_run_gives_up():
 def test_a_reply_that_breaks_off_is_counted_and_not_used():
     result, charged = plan(servers.SAMPLE, 350, 11, replies={2: cut_short, 7: cut_short})
     expect_sample_plan(result, charged, spent=11, allowance=11, unanswered=2)
+
+
+def test_an_answer_is_gathered_from_its_pieces():
+    result, charged = plan(servers.SAMPLE, 350, 20, otherwise=byte_by_byte)
+    expect_sample_plan(result, charged, spent=9, allowance=20)
 
 
 def test_broken_json_with_no_stated_length_stops_the_run():
@@ -242,7 +247,8 @@ def test_a_file_is_locked_until_its_run_is_killed():
         os.kill(int(pid_file.read_text()), signal.SIGKILL)
 
     launcher = ["sh", "-c", 'echo $$ > "$0"; exec "$@"', pid_file]
-    first, _ = plan(servers.SAMPLE, 350, 20, answers=file, launcher=launcher, replies={6: preceded_by(interfere, hang_up)})
+    replies = {6: preceded_by(interfere, hang_up)}
+    first, _ = plan(servers.SAMPLE, 350, 20, answers=file, launcher=launcher, replies=replies)
     assert (second[0].returncode, second[0].stdout, second[1]) == (2, "", 0), second
     assert f"{file}: another run is using it" in second[0].stderr, second
     assert first.returncode == -signal.SIGKILL and file.read_text().count("\n") == 5, first

@@ -14,6 +14,7 @@ import subprocess
 import sys
 import tempfile
 import threading
+import time
 
 
 def readers(first, last):
@@ -81,6 +82,14 @@ def with_no_length(connection, body):
 
 def cut_short_with_no_length(connection, body):
     return with_no_length(connection, body[:-2])
+
+
+def byte_by_byte(connection, body):
+    send_ok(connection, b"Transfer-Encoding: chunked\r\n", b"")
+    for byte in body:
+        connection.sendall(b"1\r\n%c\r\n" % byte)
+        time.sleep(0.002)
+    connection.sendall(b"0\r\n\r\n")
 
 
 def hang_up(_connection, _body):
