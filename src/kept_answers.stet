@@ -6,8 +6,12 @@ import ./planner { Answer, People }
 data Line { edition: Name, outlets: List<Name>, people: People }
 Line is Json { is_saved = true }
 
+pub type Key { edition: Name, outlets: List<Name> }
+
 // The outlets are sorted, since their order makes no difference to an answer.
-pub data Key { edition: Name, outlets: List<Name> }
+fn Key.new(take edition: Name, outlets: [Name]) -> Key {
+  Key { edition, outlets: outlets.sorted() }
+}
 
 // A count, and each line of the file that has it.
 pub data KeptCount { people: People, line_numbers: List<Int> = [] }
@@ -38,10 +42,8 @@ pub fn parse(contents: [u8]) -> (KeptAnswers, Size) {
     if text.trim().is_empty() { continue }
 
     (key, people) = parse_line(text) else fail Flaw.not_an_answer(line_number)
-    kept.last_edition = key.edition
-    edit count = kept.counts.get_or_insert(key, KeptCount { people })
-    if count.people != people { fail Flaw.two_counts(line_number, count.people, people) }
-    count.line_numbers.push(line_number)
+    first_count = kept.record(key, people, line_number)
+    if first_count != people { fail Flaw.two_counts(line_number, first_count, people) }
   }
 
   // What follows the last line break is only a line if it isn't empty.
@@ -67,9 +69,10 @@ fn size_before_hole(contents: [u8]) -> Size {
 
 fn parse_line(text: [u8]) -> (Key, People)? {
   Line { edition, outlets, people } = try decode(text)
-  names = outlets.sorted()
+  key = Key(edition, outlets)
+  names = key.outlets
   if names.is_empty() or any at in 1..names.size { names[at - 1] == names[at] } { return none }
-  (Key { edition, outlets: names }, people)
+  (key, people)
 }
 
 fn decode(text: [u8]) -> Line? {
@@ -82,6 +85,8 @@ const sample_line = `{"edition":"\u0061","outlets":["\u0061"],"people":0}`
 // Whether this is just the beginning of an answer. Anything else may be someone's own notes, which
 // mustn't be cut off.
 fn is_cut_short(text: [u8]) -> Bool {
+  // A character that was cut in two isn't UTF-8, so a whole one stands in for it. That one mustn't
+  // be ASCII either, so that it only fits where the real one would, which is inside a string.
   whole_chars = text.trim_partial_char()
   beginning = concat([whole_chars, if whole_chars.size < text.size { "é" } else { "" }])
   any at in 1..sample_line.size { decode(concat([beginning, sample_line[at..]])) is not none }
@@ -89,14 +94,14 @@ fn is_cut_short(text: [u8]) -> Bool {
 
 // Returns how many people these outlets reach, if that's been kept for this edition.
 pub fn KeptAnswers.count_for(self, edition: Name, outlets: [Name]) -> People? {
-  @counts.get(Key { edition, outlets: outlets.sorted() })?.people
+  @counts.get(Key(edition, outlets))?.people
 }
 
 // Returns, in rising order, every line that answers one of these questions in this edition.
 pub fn KeptAnswers.lines_answering(self, edition: Name, questions: [List<Name>]) -> List<Int> {
   var numbers = List<Int>()
   for outlets in questions {
-    count = @counts.get(Key { edition, outlets: outlets.sorted() }) else continue
+    count = @counts.get(Key(edition, outlets)) else continue
     numbers.extend(count.line_numbers)
   }
 
@@ -109,8 +114,15 @@ pub proof fn order_is_ignored(kept: KeptAnswers, edition: Name, a: List<Name>, b
 }
 
 pub fn KeptAnswers.add(edit self, outlets: [Name], answer: Answer) {
-  key = Key { edition: answer.edition, outlets: outlets.sorted() }
   @line_count += 1
-  @counts.get_or_insert(key, KeptCount { people: answer.people }).line_numbers.push(@line_count)
-  @last_edition = answer.edition
+  _ = @record(Key(answer.edition, outlets), answer.people, @line_count)
+}
+
+// Notes that a line has this answer. Returns the count that's kept, which is that of the first line
+// with the same key.
+fn KeptAnswers.record(edit self, take key: Key, people: People, line_number: Int) -> People {
+  @last_edition = key.edition
+  edit count = @counts.get_or_insert(key, KeptCount { people })
+  count.line_numbers.push(line_number)
+  count.people
 }
