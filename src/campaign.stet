@@ -1,10 +1,14 @@
 // Puts the planner's questions to the audience server, until the plan is complete or can't go on.
 import io
 import ./answer_file { AnswerFile }
-import ./answers { has_answer, has_no_guess, is_worth_asking, outlets_unanswered, was_measured }
+import ./terms/evidence {
+  has_answer, has_no_guess, is_worth_asking, outlets_unanswered, was_measured,
+}
 import ./audience { Audience, Count, NoAnswer, questions_sent }
-import ./editions { agreed_edition, all_from, changed_twice, editions_seen, all_but_last_from }
-import ./greedy { Person, Population, is_complete, is_greedy, names_in, reach_of }
+import ./terms/editions {
+  agreed_edition, all_from, changed_twice, editions_seen, all_but_last_from,
+}
+import ./terms/greedy { Person, Population, is_complete, is_greedy, names_in, reach_of }
 import ./outlets {
   Dollars, Name, Outlet, follows_booking, gain_sum, has_no_name_twice, is_bookable, price_of,
   times_bought,

@@ -11,7 +11,7 @@ import ./answer_file { AnswerFile }
 import ./audience
 import ./booking
 import ./campaign
-import ./greedy { Population }
+import ./terms/greedy { Population }
 import ./kept_answers
 import ./outlets
 import ./prices

@@ -8,7 +8,7 @@
 part proofs/planner
 
 import json { Json }
-import ./greedy { Person, Population, gain_of, names_in, reach_of }
+import ./terms/greedy { Person, Population, gain_of, names_in, reach_of }
 import ./outlets {
   Addition, Dollars, Name, Outlet, Usd, follows_booking, gain_sum, has_no_name_twice, is_better,
   is_bookable, price_of, times_bought, total_price,

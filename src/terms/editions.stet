@@ -1,6 +1,6 @@
 // What the answers so far say of the survey's edition, for the claims.
-import ./outlets { Name }
-import ./sources { obtain }
+import ../outlets { Name }
+import ../sources { obtain }
 
 // The edition of the answer to each question so far, or none for a question that got no answer.
 pub spec fn editions_seen() -> [Name?] { obtain.calls.map(call => call.result?.answer.edition) }

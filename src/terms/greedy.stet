@@ -1,6 +1,6 @@
 // What a right plan is, for the claims. It's defined by the people themselves and by every outlet
 // that's for sale, and knows nothing of ceilings or of which questions were asked.
-import ./outlets { Addition, Name, Outlet, Usd, price_of }
+import ../outlets { Addition, Name, Outlet, Usd, price_of }
 
 pub data Person { sees: List<Name> }
 pub type Population = List<Person>
