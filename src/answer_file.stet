@@ -1,5 +1,6 @@
 // The file that keeps bought answers from one run to the next.
 import io
+import ./contradictions { Contradiction }
 import ./kept_answers { Flaw, KeptAnswers }
 import ./outlets { Name }
 import ./planner { Answer }
@@ -31,6 +32,17 @@ pub fn AnswerFile.recall(edit self, edition: Name, outlets: [Name]) -> Answer? {
   people = try @kept.count_for(edition, outlets)
   @recalled += 1
   Answer { edition, people }
+}
+
+// Fails if the file has another count for the same edition and outlets.
+pub fn AnswerFile.compare(self, outlets: [Name], answer: Answer) fails Contradiction {
+  kept = @kept.count_for(answer.edition, outlets) else return
+  if kept == answer.people { return }
+  fail Contradiction {
+    outlet: outlets[outlets.size - 1],
+    clash: :differs_from_file(answer.edition, kept, answer.people),
+    questions: [outlets],
+  }
 }
 
 // The answer has been paid for, so it's written even after Ctrl-C.

@@ -9,31 +9,25 @@ import ./terms/editions {
   agreed_edition, all_from, changed_twice, editions_seen, all_but_last_from,
 }
 import ./terms/greedy { Person, Population, is_complete, is_greedy, names_in, reach_of }
+import ./contradictions { Clash, Contradiction }
 import ./outlets {
   Dollars, Name, Outlet, follows_booking, gain_sum, has_no_name_twice, is_bookable, price_of,
   times_bought,
 }
-import ./planner {
-  Answer, EditionChange, People, Plan, Planner, Rejection, is_measured, outlets_unmeasured,
-}
+import ./planner { Answer, EditionChange, Plan, Planner, is_measured, outlets_unmeasured }
 import ./sources { Obtained, obtain }
 
+// `lines_to_check` has the lines of the file that hold the answers that clashed.
 pub type Ending =
   | complete
   | too_few_questions(needed: Count, left: Count)
   | unanswered(outlet: Name, NoAnswer)
-  | rejected(Rejection)
-  | differs_from_file(outlet: Name, edition: Name, kept: People, bought: People)
+  | other_edition(EditionChange)
+  | contradiction(Contradiction, lines_to_check: List<Int>)
   | not_kept(io.Error)
 
-// However the run ended, the plan has the outlets that were settled by then. After a
-// contradiction, `lines_to_check` has the lines of the file that hold the answers that clashed.
-pub data Outcome {
-  plan: Plan,
-  ending: Ending,
-  restart: EditionChange? = none,
-  lines_to_check: List<Int> = [],
-}
+// However the run ended, the plan has the outlets that were settled by then.
+pub data Outcome { plan: Plan, ending: Ending, restart: EditionChange? = none }
 
 // Whether every answer so far from this edition is true of these people. Answers from any other
 // edition may say anything.
@@ -47,13 +41,21 @@ spec fn answers_conflict(edition: Name?) -> Bool {
   every people: Population { not edition_describes(edition, people) }
 }
 
-spec fn is_stopped_by_file(ending: Ending) -> Bool {
-  ending is :differs_from_file(..) | :not_kept(_)
+// Whether the latest answer really can't be true. Either the file has another count for it, or no
+// population would give it and the others from its edition.
+spec fn is_real(clash: Clash, file: AnswerFile?) -> Bool {
+  last obtain(_, _, _, names) returned got
+    and if clash is :differs_from_file(edition, kept, bought) {
+      got.answer == Answer { edition, people: bought }
+        and file?.kept.count_for(edition, names) == kept
+        and kept != bought
+    } else {
+      answers_conflict(got.answer.edition)
+    }
 }
 
-spec fn is_contradiction(ending: Ending) -> Bool {
-  ending is :differs_from_file(..)
-    | :rejected(:reach_fell(..) | :reach_with_outlet_fell(..) | :gain_grew(..))
+spec fn is_stopped_by_file(ending: Ending) -> Bool {
+  ending is :contradiction(Contradiction { clash: :differs_from_file(..), .. }, _) | :not_kept(_)
 }
 
 spec fn bought_answers_were_kept() -> Bool {
@@ -144,11 +146,8 @@ pub fn build(
     }
   }
 
-  // An edition's answers are never called a contradiction if they could all be true.
-  claim if result.ending
-      is :rejected(:reach_fell(..) | :reach_with_outlet_fell(..) | :gain_grew(..)) {
-    last obtain returned got and answers_conflict(got.answer.edition)
-  }
+  // No answer is called a contradiction unless it is one.
+  claim if result.ending is :contradiction(found, _) { is_real(found.clash, file) }
 
   // No question is wasted, as `attempt` claims. Only a new edition makes it start afresh.
   claim never uses Audience.ask except [obtain]
@@ -179,7 +178,7 @@ pub fn build(
   // stop it at any answer, and that's then the reason.
   claim before obtain(_, _, _, _) { not changed_twice(editions_seen()) }
   claim is_stopped_by_file(result.ending)
-    or (result.ending is :rejected(:other_edition(_))) == changed_twice(editions_seen())
+    or (result.ending is :other_edition(_)) == changed_twice(editions_seen())
 
   // A restart is reported if the answers came from more than one edition, and only then. There's
   // none if the file stops the run at the answer that revealed the new edition.
@@ -198,14 +197,8 @@ pub fn build(
     result.plan.edition == change.to
   }
 
-  // The file only stops a run with a write that failed, or another count for the last answer.
+  // A write that fails is the reason that the run ends with.
   claim (result.ending is :not_kept(_)) == (AnswerFile.add failed _)
-  claim if result.ending is :differs_from_file(_, edition, kept, bought) {
-    last obtain(_, _, _, names) returned got
-      and got.answer == Answer { edition, people: bought }
-      and file?.kept.count_for(edition, names) == kept
-      and kept != bought
-  }
 
   // If any question may be bought, the file is searched just when the last two answers agree on
   // their edition, and for an answer from that one. The file's last answer comes before the run's
@@ -225,14 +218,13 @@ pub fn build(
   // it was a contradiction or couldn't be written.
   claim before obtain(_, _, _, _) { old file is none or bought_answers_were_kept() }
   claim old file is none
-    or is_contradiction(result.ending)
-    or result.ending is :not_kept(_)
+    or result.ending is :contradiction(..) | :not_kept(_)
     or bought_answers_were_kept()
 
   // With no question to learn today's edition by, the file's latest is the best that's known.
   assumed = if audience.allowance == 0 { file?.kept.last_edition } else { none }
   first = attempt(outlets, booked, budget, assumed, edit audience, edit file)
-  :rejected(:other_edition(change)) = first.ending else return first
+  :other_edition(change) = first.ending else return first
 
   // This is held to the new edition from its first answer, or a change there would go unseen.
   second = attempt(outlets, booked, budget, change.to, edit audience, edit file)
@@ -244,7 +236,6 @@ pub fn build(
     plan: if keeps_second { second.plan } else { first.plan },
     ending: second.ending,
     restart: change,
-    lines_to_check: second.lines_to_check,
   }
 }
 
@@ -270,10 +261,7 @@ fn attempt(
     }
   }
 
-  claim if result.ending
-      is :rejected(:reach_fell(..) | :reach_with_outlet_fell(..) | :gain_grew(..)) {
-    last obtain returned got and answers_conflict(got.answer.edition)
-  }
+  claim if result.ending is :contradiction(found, _) { is_real(found.clash, file) }
 
   // Nothing is asked about an outlet that the budget or this attempt's answers have ruled out, or
   // with too few questions left to settle one.
@@ -292,7 +280,7 @@ fn attempt(
     }
     :not_kept(_) => obtain never failed
       and every obtain(_, _, _, names) returned _ { names.size - 1 <= result.plan.additions.size }
-    :rejected(_) | :differs_from_file(..) => last obtain(_, _, _, names) returned _
+    :other_edition(_) | :contradiction(..) => last obtain(_, _, _, names) returned _
       and names.size > 0
       and names[..names.size - 1] == names_in(result.plan.additions)
   }
@@ -324,30 +312,25 @@ fn attempt(
   claim match result.ending {
     :complete | :too_few_questions(..) => all_from(result.plan.edition, editions_seen())
     :unanswered(..) => all_but_last_from(result.plan.edition, none, editions_seen())
-    :rejected(:other_edition(change)) => all_but_last_from(change.from, change.to, editions_seen())
+    :other_edition(change) => all_but_last_from(change.from, change.to, editions_seen())
       and result.plan.edition == change.from
       and change.from != change.to
       and (edition is not none or editions_seen().size > 1)
-    :rejected(_) => all_from(result.plan.edition, editions_seen())
-    :differs_from_file(..) | :not_kept(_) => any latest: Name {
+    :contradiction(..) if not is_stopped_by_file(result.ending) =>
+      all_from(result.plan.edition, editions_seen())
+    :contradiction(..) | :not_kept(_) => any latest: Name {
       all_but_last_from(result.plan.edition, latest, editions_seen())
     }
   }
 
   // Only a bought answer can be from another edition.
-  claim if result.ending is :rejected(:other_edition(change)) {
+  claim if result.ending is :other_edition(change) {
     audience.allowance > 0 and last obtain returned got and got.answer.edition == change.to
   }
 
   // It uses the file as `build` claims.
   claim (file is none) == (old file is none)
   claim (result.ending is :not_kept(_)) == (AnswerFile.add failed _)
-  claim if result.ending is :differs_from_file(_, its_edition, kept, bought) {
-    last obtain(_, _, _, names) returned got
-      and got.answer == Answer { edition: its_edition, people: bought }
-      and file?.kept.count_for(its_edition, names) == kept
-      and kept != bought
-  }
 
   claim before obtain(_, searched, known, _) {
     (searched is none) == (old file is none)
@@ -361,8 +344,7 @@ fn attempt(
 
   claim before obtain(_, _, _, _) { old file is none or bought_answers_were_kept() }
   claim old file is none
-    or is_contradiction(result.ending)
-    or result.ending is :not_kept(_)
+    or result.ending is :contradiction(..) | :not_kept(_)
     or bought_answers_were_kept()
 
   // Any one answer may be a stray, so the file isn't used until two in a row agree on the edition.
@@ -454,32 +436,34 @@ fn attempt(
     previous_edition = planner.plan.edition else file?.kept.last_edition
     file_edition = if previous_edition == answer.edition { answer.edition } else { none }
 
-    if file?.kept.count_for(answer.edition, names) is some(kept) and kept != answer.people {
-      return Outcome {
-        plan: Plan { ..planner.plan, edition: planner.plan.edition else answer.edition },
-        ending: :differs_from_file(candidate, answer.edition, kept, answer.people),
-        lines_to_check: lines_answering(file, answer.edition, [names]),
+    var change: EditionChange? = none
+    {
+      if file is some(open_file) { open_file.compare(names, answer) }
+      planner.learn(answer)
+    } catch e {
+      match e {
+        EditionChange(revealed) => change = revealed
+        Contradiction(found) => {
+          // The report names the edition that the contradiction is in. The planner has none yet if
+          // this was the run's first answer.
+          plan = Plan { ..planner.plan, edition: planner.plan.edition else answer.edition }
+          lines = file?.kept.lines_answering(answer.edition, found.questions) else []
+          return Outcome { plan, ending: :contradiction(found, lines) }
+        }
       }
     }
 
     // A bought answer is only kept once it's known not to be a contradiction.
-    var rejection: Rejection? = none
-    planner.learn(answer) catch e { rejection = e }
-    if is_bought and rejection is none | some(:other_edition(_)) and edit file is some(open_file) {
+    if is_bought and edit file is some(open_file) {
       open_file.add(names, answer) catch e {
         return Outcome { plan: planner.plan, ending: :not_kept(e) }
       }
     }
 
-    if rejection is some(reason) {
-      lines_to_check = lines_answering(file, answer.edition, planner.clashing_questions(reason))
-      return Outcome { plan: planner.plan, ending: :rejected(reason), lines_to_check }
+    if change is some(revealed) {
+      return Outcome { plan: planner.plan, ending: :other_edition(revealed) }
     }
   }
 
   Outcome { plan: planner.plan, ending: :complete }
-}
-
-fn lines_answering(file: AnswerFile?, edition: Name, questions: [List<Name>]) -> List<Int> {
-  file?.kept.lines_answering(edition, questions) else []
 }

@@ -8,6 +8,7 @@
 part proofs/planner
 
 import json { Json }
+import ./contradictions { Clash, Contradiction }
 import ./terms/greedy { Person, Population, gain_of, names_in, reach_of }
 import ./outlets {
   Addition, Dollars, Name, Outlet, Usd, follows_booking, gain_sum, has_no_name_twice, is_better,
@@ -82,13 +83,6 @@ pub type Planner {
   }
 
 pub data EditionChange { from: Name, to: Name }
-
-// Why an answer can't be used.
-pub type Rejection =
-  | other_edition(EditionChange)
-  | reach_fell(outlet: Name, from: People, to: People)
-  | reach_with_outlet_fell(outlet: Name, from: People, to: People)
-  | gain_grew(outlet: Name, from: People, to: People)
 
 fn leads(a: Candidate, b: Candidate) -> Bool { is_better(a.ceiling, b.ceiling) }
 
@@ -180,8 +174,9 @@ pub fn Planner.answers_awaited(self) -> Size {
   if leader.ceiling.outlet.price == 0 { 0 } else { @unmeasured_count }
 }
 
-// Takes the answer to `question()`, and adds an outlet to the plan if that settles one.
-pub fn Planner.learn(edit self, answer: Answer) {
+// Takes the answer to `question()`, and adds an outlet to the plan if that settles one. An answer
+// that can't be used changes nothing.
+pub fn Planner.learn(edit self, answer: Answer) fails EditionChange | Contradiction {
   proved require not @has_settled_leader()
   claim @budget == old @budget and @for_sale == old @for_sale and @booked == old @booked
   claim if fails { identical(self, old self) }
@@ -198,38 +193,29 @@ pub fn Planner.learn(edit self, answer: Answer) {
 
   claim if succeeds { not @has_settled_leader() }
   claim if succeeds or old @plan.edition is none { @plan.edition == answer.edition }
-  claim (fails Rejection(:other_edition(_)))
+  claim (fails EditionChange(_))
     == (old @plan.edition is some(edition) and edition != answer.edition)
-  claim if fails Rejection(:other_edition(change)) {
+  claim if fails EditionChange(change) {
     @plan.edition == change.from and answer.edition == change.to
   }
+
+  claim if fails Contradiction(found) { found.clash is not :differs_from_file(..) }
 
   // A true answer from the plan's edition is never rejected, and keeps the plan right.
   claim every people: Population {
     if (old self).agrees_with(people) and (old self).is_true_answer(people, answer) {
-      @agrees_with(people) and (succeeds or fails Rejection(:other_edition(_)))
+      @agrees_with(people) and (succeeds or fails EditionChange(_))
     }
   }
 
   leader = @next_up() else panic("a complete plan has no question to answer")
-  outlet = leader.ceiling.outlet
   if @plan.edition is some(edition) and edition != answer.edition {
-    fail Rejection.other_edition(EditionChange { from: edition, to: answer.edition })
+    fail EditionChange { from: edition, to: answer.edition }
   }
+
+  if contradiction_in(answer.people, @plan, leader) is some(found) { fail found }
 
   gain = answer.people - @plan.reach
-  if gain < 0 {
-    fail Rejection.reach_fell(outlet.name, @plan.reach, answer.people)
-  }
-
-  if answer.people < leader.least_reach {
-    fail Rejection.reach_with_outlet_fell(outlet.name, leader.least_reach, answer.people)
-  }
-
-  if gain > leader.ceiling.gain {
-    fail Rejection.gain_grew(outlet.name, leader.ceiling.gain, gain)
-  }
-
   @plan.edition = answer.edition
   if @is_booking() {
     @add_booked(gain)
@@ -239,23 +225,24 @@ pub fn Planner.learn(edit self, answer: Answer) {
   }
 }
 
-// Returns the questions whose answers can't all be true, after `learn` has failed with `rejection`.
-pub fn Planner.clashing_questions(self, rejection: Rejection) -> List<List<Name>> {
-  leader = @next_up() else panic("a complete plan has no answer to reject")
-  outlet = leader.ceiling.outlet.name
-  plan_now = @plan.additions.map(addition => addition.outlet.name)
+// Checks how many people a plan and a candidate are said to reach, by what's known of each.
+fn contradiction_in(people: People, plan: Plan, candidate: Candidate) -> Contradiction? {
+  gain = people - plan.reach
+  if 0 <= gain <= candidate.ceiling.gain and people >= candidate.least_reach { return none }
 
-  // This is the plan that the outlet was last measured on, if it has been.
-  plan_then = plan_now[..leader.measured_at else 0]
-  questions: List<List<Name>> = match rejection {
-    :other_edition(_) => []
-    :reach_fell(..) => [plan_now, plan_now + [outlet]]
-    :reach_with_outlet_fell(..) => [plan_then + [outlet], plan_now + [outlet]]
-    :gain_grew(..) => [plan_then, plan_then + [outlet], plan_now, plan_now + [outlet]]
+  outlet = candidate.ceiling.outlet.name
+  now = plan.additions.map(addition => addition.outlet.name)
+  then = now[..candidate.measured_at else 0]  // The plan that it was last measured on, if it was.
+  (clash, questions): (Clash, List<List<Name>>) = if gain < 0 {
+    (:reach_fell(plan.reach, people), [now, now + [outlet]])
+  } else if people < candidate.least_reach {
+    (:reach_with_outlet_fell(candidate.least_reach, people), [then + [outlet], now + [outlet]])
+  } else {
+    (:gain_grew(candidate.ceiling.gain, gain), [then, then + [outlet], now, now + [outlet]])
   }
 
   // An empty plan reaches nobody, and that takes no question.
-  questions.filter(names => not names.is_empty())
+  Contradiction { outlet, clash, questions: questions.filter(names => not names.is_empty()) }
 }
 
 fn Plan.add(edit self, take addition: Addition) {

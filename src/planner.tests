@@ -159,13 +159,23 @@ test "an answer that can't be used changes nothing" {
   planner.learn(Answer { edition: "spring", people: 40 })
   plan = planner.plan
 
-  expect planner.learn(Answer { edition: "fall", people: 120 }) fails :other_edition(EditionChange {
+  expect planner.learn(Answer { edition: "fall", people: 120 }) fails EditionChange {
     from: "spring",
     to: "fall",
-  })
+  }
 
-  expect planner.learn(Answer { edition: "spring", people: 99 }) fails :reach_fell("b", 100, 99)
-  expect planner.learn(Answer { edition: "spring", people: 141 }) fails :gain_grew("b", 40, 41)
+  expect planner.learn(Answer { edition: "spring", people: 99 }) fails Contradiction {
+    outlet: "b",
+    clash: :reach_fell(100, 99),
+    ..,
+  }
+
+  expect planner.learn(Answer { edition: "spring", people: 141 }) fails Contradiction {
+    outlet: "b",
+    clash: :gain_grew(40, 41),
+    ..,
+  }
+
   expect planner.plan == plan
 
   planner.learn(Answer { edition: "spring", people: 140 })

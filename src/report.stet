@@ -6,7 +6,8 @@ import unicode
 import ./answer_file { AnswerFile }
 import ./audience { Audience }
 import ./booking { Refusal }
-import ./campaign { Ending, Outcome }
+import ./campaign { Outcome }
+import ./contradictions { Contradiction }
 import ./kept_answers { Flaw }
 import ./outlets { Addition, Dollars, Usd }
 import ./planner { EditionChange }
@@ -111,15 +112,7 @@ fn questions_spent(audience: Audience) -> Text {
 
 // Says why the plan is incomplete, or returns none if it isn't.
 pub fn problem(outcome: Outcome, audience: Audience) -> Text? {
-  reason = try reason_for(outcome.ending, audience)
-  if outcome.lines_to_check.is_empty() { return reason }
-
-  numbers = outcome.lines_to_check.map(number => "{number}").join(", ")
-  "{reason} (lines to check in the file of answers: {numbers})"
-}
-
-fn reason_for(ending: Ending, audience: Audience) -> Text? {
-  match ending {
+  match outcome.ending {
     :complete => none
     :too_few_questions(needed, left) => "too few questions to settle the next outlet "
       + "(needed: at least {needed.with_commas()}, left: {left.with_commas()})"
@@ -127,20 +120,30 @@ fn reason_for(ending: Ending, audience: Audience) -> Text? {
     :unanswered(_, :interrupted) => "interrupted"
     :unanswered(outlet, :server_failed(reason)) =>
       "the audience server gave no answer about {outlet}: {reason}"
-    :rejected(:other_edition(change)) =>
+    :other_edition(change) =>
       "{edition_change(change, audience)}, which is its second change in this run"
-    :rejected(:reach_fell(outlet, from, to)) =>
-      contradiction("adding {outlet} cut the reach from {from} to {to}")
-    :rejected(:reach_with_outlet_fell(outlet, from, to)) =>
-      contradiction("the reach with {outlet} fell from {from} to {to} as the plan grew")
-    :rejected(:gain_grew(outlet, from, to)) =>
-      contradiction("the gain of {outlet} grew from {from} to {to}")
-    :differs_from_file(outlet, edition, kept, bought) => contradiction(
-      "the reach with {outlet} in {edition_name(edition, audience)} is {bought}, "
-        + "but the file of answers has {kept}"
-    )
+    :contradiction(found, lines_to_check) => contradiction(found, lines_to_check, audience)
     :not_kept(failure) => "can't write to the file of answers: {failure.unquoted()}"
   }
+}
+
+fn contradiction(found: Contradiction, lines_to_check: [Int], audience: Audience) -> Text {
+  outlet = found.outlet
+  detail = match found.clash {
+    :reach_fell(from, to) => "adding {outlet} cut the reach from {from} to {to}"
+    :reach_with_outlet_fell(from, to) =>
+      "the reach with {outlet} fell from {from} to {to} as the plan grew"
+    :gain_grew(from, to) => "the gain of {outlet} grew from {from} to {to}"
+    :differs_from_file(edition, kept, bought) =>
+      "the reach with {outlet} in {edition_name(edition, audience)} is {bought}, "
+        + "but the file of answers has {kept}"
+  }
+
+  reason = "the audience server's answers can't all be true, so don't rely on this plan: {detail}"
+  if lines_to_check.is_empty() { return reason }
+
+  numbers = lines_to_check.map(number => "{number}").join(", ")
+  "{reason} (lines to check in the file of answers: {numbers})"
 }
 
 pub fn booking_refusal(refusal: Refusal) -> Text {
@@ -167,8 +170,4 @@ pub fn file_flaw(path: Str, flaw: Flaw) -> Text {
       "{path}: line {line_number} has {later} people, but an earlier one has {earlier} "
         + "for the same edition and outlets"
   }
-}
-
-fn contradiction(detail: Str) -> Text {
-  "the audience server's answers can't all be true, so don't rely on this plan: {detail}"
 }
