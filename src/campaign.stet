@@ -16,6 +16,7 @@ import ./outlets {
 }
 import ./planner { Answer, EditionChange, Plan, Planner, is_measured, outlets_unmeasured }
 import ./sources { Obtained, obtain }
+import ./trust { Trust }
 
 // `lines_to_check` has the lines of the file that hold the answers that clashed.
 pub type Ending =
@@ -56,6 +57,15 @@ spec fn is_real(clash: Clash, file: AnswerFile?) -> Bool {
 
 spec fn is_stopped_by_file(ending: Ending) -> Bool {
   ending is :contradiction(Contradiction { clash: :differs_from_file(..), .. }, _) | :not_kept(_)
+}
+
+// The edition that the file may answer in after the answers so far, if this was known before them.
+spec fn trusted_since(start: Trust) -> Name? {
+  if editions_seen().size == 0 {
+    start.edition
+  } else {
+    agreed_edition(start.latest, editions_seen())
+  }
 }
 
 spec fn bought_answers_were_kept() -> Bool {
@@ -152,7 +162,7 @@ pub fn build(
   // No question is wasted, as `attempt` claims. Only a new edition makes it start afresh.
   claim never uses Audience.ask except [obtain]
   claim never uses obtain except [attempt]
-  claim before attempt(for_sale, start, limit, _, _, _) {
+  claim before attempt(for_sale, start, limit, _, _, _, _) {
     for_sale == outlets and start == booked and limit == budget
   }
 
@@ -160,7 +170,7 @@ pub fn build(
 
   // It ends as its last attempt did. If that's early, it keeps the most outlets that it can.
   claim last attempt returned latest and result.ending == latest.ending
-  claim result.ending is :complete or every attempt(_, _, _, _, _, _) returned tried {
+  claim result.ending is :complete or every attempt(_, _, _, _, _, _, _) returned tried {
     tried.plan.additions.size <= result.plan.additions.size
   }
 
@@ -221,13 +231,12 @@ pub fn build(
     or result.ending is :contradiction(..) | :not_kept(_)
     or bought_answers_were_kept()
 
-  // With no question to learn today's edition by, the file's latest is the best that's known.
-  assumed = if audience.allowance == 0 { file?.kept.last_edition } else { none }
-  first = attempt(outlets, booked, budget, assumed, edit audience, edit file)
+  var trust = Trust(file?.kept.last_edition, audience.allowance)
+  first = attempt(outlets, booked, budget, copy trust.edition, edit trust, edit audience, edit file)
   :other_edition(change) = first.ending else return first
 
   // This is held to the new edition from its first answer, or a change there would go unseen.
-  second = attempt(outlets, booked, budget, change.to, edit audience, edit file)
+  second = attempt(outlets, booked, budget, change.to, edit trust, edit audience, edit file)
 
   // Both plans have been paid for, so if neither is complete, keep the one that got further.
   keeps_second =
@@ -244,10 +253,13 @@ fn attempt(
   booked: [Outlet],
   budget: Dollars,
   edition: Name?,
+  edit trust: Trust,
   edit audience: Audience,
   edit file: AnswerFile?,
 ) -> Outcome {
   proved require has_no_name_twice(outlets) and is_bookable(booked, outlets, budget)
+  proved require (edition is none or edition == trust.latest)
+    and (trust.edition is none or trust.edition == edition)
   claim is_sound(result.plan, outlets, booked, budget)
   claim if result.ending is :complete | :too_few_questions(..) {
     result.plan.additions.size >= booked.size
@@ -318,14 +330,17 @@ fn attempt(
       and (edition is not none or editions_seen().size > 1)
     :contradiction(..) if not is_stopped_by_file(result.ending) =>
       all_from(result.plan.edition, editions_seen())
-    :contradiction(..) | :not_kept(_) => any latest: Name {
-      all_but_last_from(result.plan.edition, latest, editions_seen())
-    }
+    :contradiction(..) | :not_kept(_) => trust.latest is not none
+      and all_but_last_from(result.plan.edition, trust.latest, editions_seen())
   }
 
-  // Only a bought answer can be from another edition.
+  // Only a bought answer can be from another edition, and the file isn't trusted after one.
   claim if result.ending is :other_edition(change) {
-    audience.allowance > 0 and last obtain returned got and got.answer.edition == change.to
+    audience.allowance > 0
+      and last obtain returned got
+      and got.answer.edition == change.to
+      and trust.edition is none
+      and trust.latest == change.to
   }
 
   // It uses the file as `build` claims.
@@ -334,12 +349,8 @@ fn attempt(
 
   claim before obtain(_, searched, known, _) {
     (searched is none) == (old file is none)
-      and known
-        == if old audience.allowance == 0 {
-          edition
-        } else {
-          agreed_edition(edition else (old file)?.kept.last_edition, editions_seen())
-        }
+      and known == trusted_since(old trust)
+      and (old audience.allowance > 0 or known == old trust.edition)
   }
 
   claim before obtain(_, _, _, _) { old file is none or bought_answers_were_kept() }
@@ -347,9 +358,6 @@ fn attempt(
     or result.ending is :contradiction(..) | :not_kept(_)
     or bought_answers_were_kept()
 
-  // Any one answer may be a stray, so the file isn't used until two in a row agree on the edition.
-  // With no question to check it by, the edition is taken as it's given.
-  var file_edition = if audience.allowance == 0 { edition } else { none }
   var planner = Planner.new(outlets, booked, budget, edition)
   while planner.question() is some(names) {
     invariant audience.spent == old audience.spent + questions_sent()
@@ -358,15 +366,12 @@ fn attempt(
 
     invariant all_from(planner.plan.edition, editions_seen())
     invariant planner.plan.edition == edition or (edition is none and editions_seen().size > 0)
-    invariant editions_seen().size > 0 or identical(file?.kept, (old file)?.kept)
     invariant editions_seen().size > 0 or planner.plan.edition == edition
-    invariant audience.allowance > 0 or planner.plan.edition == edition
-    invariant file_edition
-      == if audience.allowance == 0 {
-        edition
-      } else {
-        agreed_edition(edition else (old file)?.kept.last_edition, editions_seen())
-      }
+    invariant trust.edition == trusted_since(old trust)
+    invariant trust.latest
+      == if editions_seen().size > 0 { planner.plan.edition } else { old trust.latest }
+    invariant audience.allowance > 0
+      or trust.edition == old trust.edition and planner.plan.edition == edition
 
     invariant every measurement in planner.measurements {
       was_measured(planner.plan.edition, measurement.plan, measurement.outlet, measurement.gain)
@@ -429,12 +434,16 @@ fn attempt(
     }
 
     candidate = names[names.size - 1]
-    Obtained { answer, is_bought } = obtain(edit audience, edit file, file_edition, names) catch e {
+    Obtained { answer, is_bought } = obtain(
+      edit audience,
+      edit file,
+      trust.edition,
+      names,
+    ) catch e {
       return Outcome { plan: planner.plan, ending: :unanswered(candidate, e) }
     }
 
-    previous_edition = planner.plan.edition else file?.kept.last_edition
-    file_edition = if previous_edition == answer.edition { answer.edition } else { none }
+    trust.note_answer_from(answer.edition)
 
     var change: EditionChange? = none
     {
