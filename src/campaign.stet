@@ -17,6 +17,7 @@ import ./outlets {
 import ./planner { Answer, EditionChange, Plan, Planner, is_measured, outlets_unmeasured }
 import ./sources { Obtained, obtain }
 import ./trust { Trust }
+import ./turns { take_turn }
 
 // `lines_to_check` has the lines of the file that hold the answers that clashed.
 pub type Ending =
@@ -427,50 +428,8 @@ fn attempt(
     prove outlets_unanswered(outlets, budget, so_far)
       == outlets_unmeasured(planner.measurements, outlets, budget - planner.plan.cost)
 
-    // With a file, no question is hopeless, since the next run can go on from its answer.
-    (needed, left) = (planner.answers_awaited(), audience.allowance - audience.spent)
-    if file is none and left < needed {
-      return Outcome { plan: planner.plan, ending: :too_few_questions(needed, left) }
-    }
-
-    candidate = names[names.size - 1]
-    Obtained { answer, is_bought } = obtain(
-      edit audience,
-      edit file,
-      trust.edition,
-      names,
-    ) catch e {
-      return Outcome { plan: planner.plan, ending: :unanswered(candidate, e) }
-    }
-
-    trust.note_answer_from(answer.edition)
-
-    var change: EditionChange? = none
-    {
-      if file is some(open_file) { open_file.compare(names, answer) }
-      planner.learn(answer)
-    } catch e {
-      match e {
-        EditionChange(revealed) => change = revealed
-        Contradiction(found) => {
-          // The report names the edition that the contradiction is in. The planner has none yet if
-          // this was the run's first answer.
-          plan = Plan { ..planner.plan, edition: planner.plan.edition else answer.edition }
-          lines = file?.kept.lines_answering(answer.edition, found.questions) else []
-          return Outcome { plan, ending: :contradiction(found, lines) }
-        }
-      }
-    }
-
-    // A bought answer is only kept once it's known not to be a contradiction.
-    if is_bought and edit file is some(open_file) {
-      open_file.add(names, answer) catch e {
-        return Outcome { plan: planner.plan, ending: :not_kept(e) }
-      }
-    }
-
-    if change is some(revealed) {
-      return Outcome { plan: planner.plan, ending: :other_edition(revealed) }
+    if take_turn(names, edit planner, edit trust, edit audience, edit file) is some(outcome) {
+      return outcome
     }
   }
 
