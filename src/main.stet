@@ -11,11 +11,11 @@ import ./answer_file { AnswerFile }
 import ./audience
 import ./booking
 import ./campaign
-import ./terms/greedy { Population }
 import ./kept_answers
 import ./outlets
 import ./prices
 import ./report
+import ./terms/outcomes { has_right_picks, is_sound }
 
 // Builds an advertising plan, adding outlets by new people per dollar. Set PRICES_URL, AUDIENCE_URL
 // and AUDIENCE_TOKEN first.
@@ -89,12 +89,8 @@ fn run(options: Options) -> u8 {
       and any prices.Prices.quote(_) returned for_sale {
         any booking.look_up(_, _, _) returned start {
           booking.is_quote_for(options.booked, for_sale, start)
-            and campaign.is_sound(outcome.plan, for_sale, start, options.budget)
-            and every people: Population {
-              if campaign.edition_describes(outcome.plan.edition, people) {
-                outcome.is_right_for(people, for_sale, start, options.budget)
-              }
-            }
+            and is_sound(outcome.plan, for_sale, start, options.budget)
+            and has_right_picks(outcome, for_sale, start, options.budget)
         }
       }
   }

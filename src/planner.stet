@@ -9,11 +9,11 @@ part proofs/planner
 
 import json { Json }
 import ./contradictions { Clash, Contradiction }
-import ./terms/greedy { Person, Population, gain_of, names_in, reach_of }
 import ./outlets {
   Addition, Dollars, Name, Outlet, Usd, follows_booking, gain_sum, has_no_name_twice, is_better,
   is_bookable, price_of, times_bought, total_price,
 }
+import ./terms/greedy { Person, Population, gain_of, names_in, reach_of }
 
 pub type People = Int where it >= 0
 

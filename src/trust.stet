@@ -13,6 +13,8 @@ pub fn Trust.new(take last_in_file: Name?, allowance: Count) -> Trust {
 }
 
 pub fn Trust.note_answer_from(edit self, edition: Name) {
+  claim @latest == edition and (@edition is not none) == (old @latest == edition)
+
   @edition = if @latest == edition { edition } else { none }
   @latest = edition
 }

@@ -1,7 +1,7 @@
 // What's done for one of the planner's questions: its answer is obtained, checked, used and kept.
 //
-// The claims on this code are `campaign.attempt`'s. Two functions are inline for the sake of that
-// proof, which otherwise takes too long.
+// The claims on this code are `campaign.attempt`'s. Functions are marked inline for the sake of
+// that proof, which otherwise takes too long.
 import ./answer_file { AnswerFile }
 import ./audience { Audience }
 import ./campaign { Ending, Outcome }

@@ -1,8 +1,8 @@
 // What the answers so far have shown, for the claims, whether they were bought or came from the
 // file. None of it supposes that they're true, or knows of the planner's queue.
-import ./greedy { beats, names_in }
 import ../outlets { Addition, Gain, Name, Outlet, Usd, gain_sum, price_of, times_bought }
 import ../sources { obtain }
+import ./greedy { beats, names_in }
 
 // Whether an answer from this edition showed that the outlet adds `gain` people to the plan.
 pub spec fn was_measured(edition: Name?, plan: [Addition], outlet: Outlet, gain: Int) -> Bool {
