@@ -5,7 +5,7 @@ import tasks
 import web
 import ./outlets { Name }
 import ./planner { Answer }
-import ./replies { is_unfinished, read_body, refuse_unfinished }
+import ./replies { Reply, refuse_unfinished }
 
 pub type Count = Int where it >= 0, "can't be negative"
 
@@ -18,7 +18,8 @@ pub type Audience {
 }
   claim @spent <= @allowance
 
-// The number of requests so far, apart from those that the HTTP client says it never sent.
+// The number of requests so far, apart from those that the HTTP client says it never sent. The code
+// only calls `Client.open`, which sends by way of one `Client.send`, as `replies.post_once` claims.
 pub spec fn questions_sent() -> Int {
   web.Client.send.calls.count(call => call.result is not some(:not_sent(_) | :invalid(_)))
 }
@@ -61,8 +62,8 @@ pub fn Audience.ask(edit self, outlets: [Name]) -> Answer {
   }
 
   claim before web.Client.send(_, _, _) {
-    every Audience.send_once(_, _) returned reply {
-      not (reply is :response(response) and response.ok())
+    every replies.post_once(_, _, _) returned reply {
+      not (reply.outcome is :response(response) and response.ok())
     }
   }
 
@@ -70,7 +71,8 @@ pub fn Audience.ask(edit self, outlets: [Name]) -> Answer {
 
   // The answer is what the last reply says, and that wasn't pending or partial.
   claim if succeeds {
-    last Audience.send_once returned :response(response)
+    last replies.post_once returned reply
+      and reply.outcome is :response(response)
       and response.ok()
       and response.status is not 202 | 206
       and says(response, result)
@@ -81,7 +83,7 @@ pub fn Audience.ask(edit self, outlets: [Name]) -> Answer {
     invariant @spent == old @spent + questions_sent()
 
     reply = @send_once(outlets)
-    if reply is :response(response) and response.ok() {
+    if reply.outcome is :response(response) and response.ok() {
       answer = {
         refuse_unfinished(response)
         response.parse_json<Answer>()
@@ -93,8 +95,8 @@ pub fn Audience.ask(edit self, outlets: [Name]) -> Answer {
       return answer
     }
 
-    if may_pass(reply) and @spent < @allowance and retries.retries_left > 0 {
-      pause = requested_pause(reply)
+    if reply.may_pass() and @spent < @allowance and retries.retries_left > 0 {
+      pause = reply.requested_pause()
       if pause > 0s {
         Log.line("who-else: the audience server asked for a wait of {pause}")
       }
@@ -103,53 +105,18 @@ pub fn Audience.ask(edit self, outlets: [Name]) -> Answer {
     }
 
     if tasks.is_canceled() { fail NoAnswer.interrupted }
-    fail NoAnswer.server_failed(reply.describe())
+    fail NoAnswer.server_failed(reply.outcome.describe())
   }
 }
 
-// Every try may be charged for, so the client mustn't repeat one out of this count's sight. That's
-// why the effect is `:once`, although a question changes nothing.
-fn Audience.send_once(edit self, outlets: [Name]) -> web.SendResult {
+fn Audience.send_once(edit self, outlets: [Name]) -> Reply {
   claim web.Http.send.calls.size <= 1
   claim @spent == old @spent + questions_sent()
-  claim if succeeds and result is :response(response) {
-    last web.Client.send returned :response(head) and head.status == response.status
-  }
 
   if tasks.is_canceled() { fail NoAnswer.interrupted }
   if @spent >= @allowance { fail NoAnswer.allowance_spent }
 
-  body = json.encode(Question { outlets })
-  request = web.Request {
-    method: "POST",
-    body: :json(body),
-    effect: :once,
-    allow_close_delimited: true,
-    truncate_body: true,  // This keeps a refusal's Retry-After, however its body ends.
-  }
-
-  var call = @api.open("/reach", request, time_limit: 10s) catch reply {
-    if reply is not :not_sent(_) | :invalid(_) { @spent += 1 }
-    return reply
-  }
-
-  @spent += 1
-  read_body(edit call)
-}
-
-fn may_pass(reply: web.SendResult) -> Bool {
-  match reply {
-    // This is a refusal whose body broke off. One that was just too large keeps part of its body.
-    :response(response) if response.truncated and response.body.is_empty() => true
-    :response(response) => response.status is 408 | 429 | 500 | 502 | 503 | 504
-    :not_sent(reason) => not reason.is_lasting()
-    :truncated(status, _) => not is_unfinished(status)
-    :lost(_) | :timed_out => true
-    :too_large(..) | :invalid(_) | :canceled(_) => false
-  }
-}
-
-fn requested_pause(reply: web.SendResult) -> Duration {
-  :response(response) = reply else return 0s
-  response.retry_after(Clock.now()) else 0s
+  reply = replies.post_once(@api, "/reach", json.encode(Question { outlets }))
+  if reply.was_sent { @spent += 1 }
+  reply
 }

@@ -35,9 +35,12 @@ pub fn Prices.quote(self) -> List<Outlet> {
 
   claim never uses network except [web.Client.request]
 
+  // This is the request that `Client.get_json` makes, which wouldn't give the reply's status.
   reply = @api.request("/prices", web.Request {
     headers: [("accept", "application/json")],
-    decompress: true,
+    decompress: true,  // A long list may come as gzip.
+
+    // An https server may end the list just by closing. If that cuts it short, it won't parse.
     allow_close_delimited: true,
   })
 

@@ -1,11 +1,11 @@
-// Reads a reply that has a status of success, and tells whether it's finished.
+// Gets the reply to one request, and tells whether it's finished or worth another try.
 import error
 import json { Json }
 import tasks
 import web
 
 // A 202 means that the work is still pending, and a 206 that this is just a part of the result.
-pub fn is_unfinished(status: u16) -> Bool { status is 202 | 206 }
+fn is_unfinished(status: u16) -> Bool { status is 202 | 206 }
 
 data Remarks is Json { error: json.RawJson? }
 
@@ -21,9 +21,62 @@ pub fn refuse_unfinished(success: web.Response) {
   }
 }
 
+// What came of one request. A refusal is a 4xx or a 5xx.
+pub data Reply { outcome: web.SendResult, was_sent: Bool = true, refusal_broke_off: Bool = false }
+
+// Posts this JSON, and reads the whole reply.
+//
+// `Client.open` hands the request to `Client.send`, which is why the claims count those calls. It
+// returns once the headers of a success have come, and fails with any other outcome.
+pub fn post_once(api: web.Client, path: Url, body: Str) -> Reply {
+  claim web.Client.send.calls.size == 1 and web.Http.send.calls.size <= 1
+  claim if result.outcome is :response(response) {
+    last web.Client.send returned :response(head) and head.status == response.status
+  }
+
+  request = web.Request {
+    method: "POST",
+    body: :json(body),
+    effect: :once,  // Every try may be charged for, so the client mustn't repeat one by itself.
+    allow_close_delimited: true,  // An https server may close without close_notify.
+    truncate_body: true,  // This keeps a refusal's Retry-After, however its body ends.
+  }
+
+  var call = api.open(path, request, time_limit: 10s) catch outcome {
+    // With `truncate_body`, a refusal is `truncated` both if it was too large and if it broke off.
+    // The only difference is that the client keeps the start of the first, and none of the second.
+    return Reply {
+      was_sent: outcome is not :not_sent(_) | :invalid(_),
+      refusal_broke_off: outcome is :response(refusal)
+        and refusal.truncated
+        and refusal.body.is_empty(),
+      outcome,
+    }
+  }
+
+  Reply { outcome: read_body(edit call) }
+}
+
+// Whether this is a failure that another try may not meet.
+pub fn Reply.may_pass(self) -> Bool {
+  match @outcome {
+    :response(response) =>
+      @refusal_broke_off or response.status is 408 | 429 | 500 | 502 | 503 | 504
+    :not_sent(reason) => not reason.is_lasting()
+    :truncated(status, _) => not is_unfinished(status)
+    :lost(_) | :timed_out => true
+    :too_large(..) | :invalid(_) | :canceled(_) => false
+  }
+}
+
+pub fn Reply.requested_pause(self) -> Duration {
+  :response(response) = @outcome else return 0s
+  response.retry_after(Clock.now()) else 0s
+}
+
 // With no stated end, only the JSON shows whether a body is whole. The HTTP client's `send` would
 // throw away even a whole one if its connection is reset, so this reads the body itself.
-pub fn read_body(edit call: web.Call) -> web.SendResult {
+fn read_body(edit call: web.Call) -> web.SendResult {
   ends_by_closing =
     call.response.content_length() is none and call.response.header("transfer-encoding") is none
   var reply = web.Response { status: call.response.status }, piece = List<u8>()
