@@ -30,9 +30,17 @@ pub data Reply { outcome: web.SendResult, was_sent: Bool = true, refusal_broke_o
 // returns once the headers of a success have come, and fails with any other outcome.
 pub fn post_once(api: web.Client, path: Url, body: Str) -> Reply {
   claim web.Client.send.calls.size == 1 and web.Http.send.calls.size <= 1
+
+  // A response has the server's status. Its body is exactly the pieces that were received, in
+  // order, unless the client read it whole.
   claim if result.outcome is :response(response) {
-    last web.Client.send returned :response(head) and head.status == response.status
+    last web.Client.send returned :response(head)
+      and head.status == response.status
+      and (response.body == pieces_received()
+        or any web.Client.open(_, _, _, _) failed outcome { identical(outcome, result.outcome) })
   }
+
+  claim never uses web.Call.next except [next_piece]
 
   request = web.Request {
     method: "POST",
@@ -74,16 +82,30 @@ pub fn Reply.requested_pause(self) -> Duration {
   response.retry_after(Clock.now()) else 0s
 }
 
+// Every piece that the HTTP client has handed over so far, in order.
+spec fn pieces_received() -> [u8] {
+  next_piece.calls.flat_map(call => (call.result else none) else [])
+}
+
 // With no stated end, only the JSON shows whether a body is whole. The HTTP client's `send` would
 // throw away even a whole one if its connection is reset, so this reads the body itself.
 fn read_body(edit call: web.Call) -> web.SendResult {
+  claim if result is :response(response) { response.body == pieces_received() }
+
+  // It reads to the end of the body, or until the connection has closed.
+  claim if result is :response(_) {
+    last next_piece returned none or next_piece failed :truncated(_, :ended_early)
+  }
+
   ends_by_closing =
     call.response.content_length() is none and call.response.header("transfer-encoding") is none
-  var reply = web.Response { status: call.response.status }, piece = List<u8>()
+  var reply = web.Response { status: call.response.status }
   loop {
-    has_more = next_piece(edit call, edit piece) catch failure {
+    invariant reply.body == pieces_received()
+
+    piece = next_piece(edit call) catch failure {
       match failure {
-        :truncated(_, :ended_early) if ends_by_closing and is_whole_json(reply) => false
+        :truncated(_, :ended_early) if ends_by_closing and is_whole_json(reply) => none
 
         // The client's words for :out_of_time name limits that this program doesn't have.
         :truncated(status, :out_of_time) => return :truncated(status, :timed_out)
@@ -92,15 +114,32 @@ fn read_body(edit call: web.Call) -> web.SendResult {
       }
     }
 
-    if not has_more { return :response(reply) }
-    reply.body.extend(piece)
+    reply.body.extend(piece else return :response(reply))
   }
 }
 
-// The reply has been paid for, so what has already come of it is read even after Ctrl-C.
-fn next_piece(edit call: web.Call, edit piece: List<u8>) -> Bool {
-  if not tasks.is_canceled() { return call.next(edit piece) }
-  as_cleanup(() => call.next(edit piece, idle_timeout: 0s))
+// Returns none at the end of the body. The reply has been paid for, so what has already come of it
+// is read even after Ctrl-C.
+fn next_piece(edit call: web.Call) -> List<u8>? {
+  claim web.Call.next.calls.size == 1
+  claim if fails web.SendResult(failure) {
+    any web.Call.next(_, _, _) failed given { identical(given, failure) }
+  }
+
+  claim if succeeds {
+    any web.Call.next(_, given, _) returned has_more {
+      if has_more { result == given } else { result is none }
+    }
+  }
+
+  var piece = List<u8>()
+  has_more = if tasks.is_canceled() {
+    as_cleanup(() => call.next(edit piece, idle_timeout: 0s))
+  } else {
+    call.next(edit piece)
+  }
+
+  if has_more { piece } else { none }
 }
 
 fn is_whole_json(response: web.Response) -> Bool {
