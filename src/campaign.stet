@@ -157,7 +157,7 @@ fn attempt(
   claim loses_no_answer(result.ending, has_file)
 
   // Nothing is asked about an outlet that the budget or this attempt's answers have ruled out, or
-  // with too few questions left to settle one. Nor does it stop before it has to.
+  // with too few questions left to settle one. An early stop keeps what was settled.
   claim before obtain(meter, _, _, names) {
     is_needed(names, outlets, booked, budget, meter.allowance - meter.spent, has_file)
   }
