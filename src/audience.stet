@@ -82,6 +82,9 @@ pub fn Audience.ask(edit self, outlets: [Name]) -> Answer {
   loop {
     invariant @spent == old @spent + questions_sent()
 
+    // Without this, the limit of four tries takes a minute to prove.
+    invariant web.Client.send.calls.size + retries.retries_left <= 3
+
     reply = @send_once(outlets)
     if reply.outcome is :response(response) and response.ok() {
       answer = {
@@ -110,7 +113,7 @@ pub fn Audience.ask(edit self, outlets: [Name]) -> Answer {
 }
 
 fn Audience.send_once(edit self, outlets: [Name]) -> Reply {
-  claim web.Http.send.calls.size <= 1
+  claim web.Client.send.calls.size <= 1 and web.Http.send.calls.size <= 1
   claim @spent == old @spent + questions_sent()
 
   if tasks.is_canceled() { fail NoAnswer.interrupted }
